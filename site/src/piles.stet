@@ -68,3 +68,75 @@ pub fn divide(count: Count, divisor: Int) -> (Count, Int) {
   division = count.div_rem_floor(Integer.from_int(divisor)) else panic("the divisor isn't 0")
   (division.quotient, division.remainder.to_int() else panic("it's less than the divisor"))
 }
+
+// In a column sum, a pile carries when it and those below it have enough between them to make one
+// thing of the next level.
+pub spec fn overflows(a: Piles, b: Piles, level: Int) -> Bool {
+  require a.sizes == b.sizes and 0 <= level < a.sizes.size
+
+  worth(a.sizes, a.digits[..level + 1]) + worth(a.sizes, b.digits[..level + 1])
+    >= unit(a.sizes, level + 1)
+}
+
+// Adds pile by pile, as one does on paper. It also returns whether each pile carried.
+pub fn Piles.plus(self, other: Piles) -> (Piles, List<Bool>) {
+  require other.sizes == @sizes
+  claim result.0.sizes == @sizes and result.0.total.value() == @total.value() + other.total.value()
+  claim result.1.size == @sizes.size
+  claim every level in 0..@sizes.size { result.1[level] == overflows(self, other, level) }
+
+  var digits = List<Int>(), carries = List<Bool>(), carry = 0
+  for level, size in @sizes {
+    invariant worth(@sizes, digits) + carry * unit(@sizes, level)
+      == worth(@sizes, @digits[..level]) + worth(@sizes, other.digits[..level])
+    invariant 0 <= worth(@sizes, digits) < unit(@sizes, level)
+    invariant carries.size == level and digits.size == level and 0 <= carry <= 1
+    invariant every done in 0..level { carries[done] == overflows(self, other, done) }
+
+    sum = @digits[level] + other.digits[level] + carry
+    carry = if sum >= size { 1 } else { 0 }
+    digits.push(sum - carry * size)
+    carries.push(carry == 1)
+  }
+
+  top = @top.add(other.top).add_int(carry)
+  (Piles { total: @total.add(other.total), sizes: @sizes, digits, top }, carries)
+}
+
+// There's only one way to sort a number of coins into piles.
+pub proof fn sorts_one_way(a: Piles, b: Piles) {
+  require a.sizes == b.sizes and a.total.value() == b.total.value()
+  claim a == b
+
+  digits_are_unique(a.sizes, a.digits, a.top.value(), b.digits, b.top.value())
+  a.total.equals_by_value(b.total)
+  a.top.equals_by_value(b.top)
+}
+
+spec fn fit(sizes: [PileSize], digits: [Int]) -> Bool {
+  digits.size <= sizes.size and every level in 0..digits.size { 0 <= digits[level] < sizes[level] }
+}
+
+proof fn worth_is_under_a_unit(sizes: [PileSize], digits: [Int]) {
+  require fit(sizes, digits)
+  claim 0 <= worth(sizes, digits) < unit(sizes, digits.size)
+
+  if digits.size > 0 { worth_is_under_a_unit(sizes, digits[..digits.size - 1]) }
+}
+
+// The lower piles can't make up for a difference in the top one. So the top ones are equal, and the
+// same then goes for each pile below.
+proof fn digits_are_unique(sizes: [PileSize], a: [Int], a_top: Int, b: [Int], b_top: Int) {
+  require fit(sizes, a) and fit(sizes, b) and a.size == b.size
+  require worth(sizes, a) + a_top * unit(sizes, a.size)
+    == worth(sizes, b) + b_top * unit(sizes, a.size)
+  claim a == b and a_top == b_top
+
+  worth_is_under_a_unit(sizes, a)
+  worth_is_under_a_unit(sizes, b)
+  prove a_top == b_top
+  if a.size > 0 {
+    last = a.size - 1
+    digits_are_unique(sizes, a[..last], a[last], b[..last], b[last])
+  }
+}
