@@ -1,0 +1,78 @@
+// Turns the count into notes and drum strikes.
+import ./drums { Drum }
+import ./piles { Piles, divide }
+import ./tally { Tally, same_count_same_tally }
+import ./tune { Part, Scale, Tune, Voice }
+
+// A pitch is in semitones, and middle C is 60. A note that isn't struck is held from the last beat.
+pub data Note { part: Part, pitch: Int, is_struck: Bool }
+
+// All that's heard on one beat.
+pub data Beat { notes: List<Note>, strikes: List<Drum> }
+
+pub fn beat_of(tune: Tune, tally: Tally) -> Beat {
+  // Each carry makes one strike on its own drum, and nothing else strikes one.
+  claim every drum: Drum {
+    result.strikes.count_of(drum)
+      == if tune.has_drums and tally.carries.get(Int(drum)) == true { 1 } else { 0 }
+  }
+
+  parts = Part.all.filter(part => tune.voice(part).is_on)
+  Beat {
+    notes: parts.map(part => note_of(tune, part, tally)),
+    strikes: if tune.has_drums { strikes_of(tally) } else { [] },
+  }
+}
+
+// Jumping to a count gives the same notes and drums as counting there, from anywhere.
+pub proof fn jumping_sounds_like_counting(tune: Tune, counted: Tally) {
+  require counted.piles.sizes == tune.sizes and counted.handful.total.value() == tune.handful
+  claim beat_of(tune, tune.tally_at(counted.piles.total)) == beat_of(tune, counted)
+
+  same_count_same_tally(tune.tally_at(counted.piles.total), counted)
+}
+
+fn strikes_of(tally: Tally) -> List<Drum> {
+  Drum.all.filter(drum => tally.carries.get(Int(drum)) == true)
+}
+
+pub fn note_of(tune: Tune, part: Part, tally: Tally) -> Note {
+  pitch = pitch_of(tune, part, tally.piles)
+
+  // An empty hoard comes before the first beat, so there's no note to hold from it.
+  is_held = tune.voice(part).holds
+    and tally.before is some(before)
+    and not before.total.is_zero()
+    and pitch_of(tune, part, before) == pitch
+  Note { part, pitch, is_struck: not is_held }
+}
+
+fn pitch_of(tune: Tune, part: Part, piles: Piles) -> Int {
+  claim 0 <= result - (part.lowest_pitch + tune.key.shift) <= 12 * part.octaves
+
+  semitones = tune.scale.semitones
+  step = step_of(tune.voice(part), piles, semitones.size * part.octaves)
+  part.lowest_pitch + tune.key.shift + step / semitones.size * 12 + semitones[step % semitones.size]
+}
+
+spec fn digit_sum(voice: Voice, piles: Piles) -> Int {
+  range_list(0, piles.digits.size)
+      .sum(level => if voice.follows[level] { piles.digits[level] } else { 0 })
+    + if voice.follows[piles.digits.size] { piles.top.value() } else { 0 }
+}
+
+// A voice climbs one step of the scale for each thing in its piles. At the top of its range it
+// turns and comes down, since wrapping round to the bottom would put a leap in every tune.
+fn step_of(voice: Voice, piles: Piles, highest: Int) -> Int {
+  require 0 < highest <= 100
+  claim result == highest - (digit_sum(voice, piles) % (2 * highest) - highest).abs()
+
+  round_trip = 2 * highest
+  var sum = if voice.follows[piles.digits.size] { divide(piles.top, round_trip).1 } else { 0 }
+  for level, digit in piles.digits {
+    if voice.follows[level] { sum += digit }
+  }
+
+  along = sum % round_trip
+  if along <= highest { along } else { round_trip - along }
+}
