@@ -49,7 +49,7 @@ pub fn Piles.of(total: Count, sizes: Sizes) -> Piles {
     rest = quotient
   }
 
-  Piles { total, sizes, digits, top: rest }
+  Piles { total, sizes: copy sizes, digits, top: rest }
 }
 
 // How many things are in the pile at this level, which may be the top one.
@@ -100,7 +100,7 @@ pub fn Piles.plus(self, other: Piles) -> (Piles, List<Bool>) {
   }
 
   top = @top.add(other.top).add_int(carry)
-  (Piles { total: @total.add(other.total), sizes: @sizes, digits, top }, carries)
+  (Piles { total: @total.add(other.total), sizes: copy @sizes, digits, top }, carries)
 }
 
 // There's only one way to sort a number of coins into piles.

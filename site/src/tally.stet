@@ -52,7 +52,7 @@ fn after_adding(before: Piles, handful: Piles) -> Tally {
   require before.sizes == handful.sizes
 
   (after, carries) = before.plus(handful)
-  Tally { handful, before, piles: after, carries }
+  Tally { handful: copy handful, before: copy before, piles: after, carries }
 }
 
 // However two tallies were reached, by jumps or by counting, they're the same if their totals are.

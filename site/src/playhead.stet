@@ -1,0 +1,105 @@
+// Where the dragon has got to in a tune. The beats come in phrases, and the score shows one at a
+// time.
+import ./piles { Count }
+import ./tally { Tally }
+import ./tune { Tune }
+
+pub const phrase_beats = 64
+
+pub type BeatsPlayed = Int where 0 <= it <= phrase_beats
+
+// Whether this is the tune's tally a number of beats after the count `origin`.
+pub spec fn is_after(tally: Tally, tune: Tune, origin: Count, beats: Int) -> Bool {
+  tally.piles.sizes == tune.sizes
+    and tally.handful.total.value() == tune.handful
+    and tally.piles.total.value() == origin.value() + beats * tune.handful
+}
+
+// The beats that come after the count `origin`.
+pub fn phrase(tune: Tune, origin: Count) -> List<Tally> {
+  claim result.size == phrase_beats
+  claim every beat, tally in result { is_after(tally, tune, origin, beat + 1) }
+
+  var tallies = List<Tally>(), latest = tune.tally_at(origin)
+  for done in 0..phrase_beats {
+    invariant tallies.size == done and is_after(latest, tune, origin, done)
+    invariant every beat, tally in tallies { is_after(tally, tune, origin, beat + 1) }
+
+    latest = latest.next()
+    tallies.push(latest)
+  }
+
+  tallies
+}
+
+pub type Playhead {
+  pub readonly tune: Tune,
+  // The count just before the phrase that's being played.
+  pub readonly origin: Count,
+  pub readonly played: BeatsPlayed,
+  pub readonly tally: Tally,
+}
+  claim is_after(@tally, @tune, @origin, @played)
+
+pub fn Playhead.new(tune: Tune) -> Playhead {
+  claim result.tune == tune and result.played == 0 and result.origin == tune.start
+
+  place(tune, tune.start, 0)
+}
+
+pub fn Playhead.total(self) -> read Count { @tally.piles.total }
+
+pub fn Playhead.advance(edit self) {
+  claim @tune == old @tune and @total().value() == (old self).total().value() + @tune.handful
+
+  if @played == phrase_beats {
+    @origin = @tally.piles.total
+    @played = 0
+  }
+
+  @tally = @tally.next()
+  @played += 1
+}
+
+pub fn Playhead.can_step_back(self) -> Bool { @tally.before is not none }
+
+// Takes the last handful away again, if there are that many coins.
+pub fn Playhead.step_back(edit self) {
+  spec was = (old self).total().value()
+  claim @tune == old @tune
+  claim @total().value() == if was >= @tune.handful { was - @tune.handful } else { was }
+
+  before = @tally.before else return
+  self = if @played > 0 {
+    place(@tune, @origin, @played - 1)
+  } else {
+    place(@tune, before.total, 0)
+  }
+}
+
+// Goes to another beat of the same phrase.
+pub fn Playhead.seek(edit self, played: BeatsPlayed) {
+  claim @tune == old @tune and @origin == old @origin and @played == played
+
+  self = place(@tune, @origin, played)
+}
+
+// Changes the tune and keeps every coin, unless the tune now starts from another count.
+pub fn Playhead.retune(edit self, tune: Tune) {
+  claim @tune == tune
+  claim @total().value()
+    == if tune.start == old @tune.start { (old self).total().value() } else { tune.start.value() }
+
+  if tune.start != @tune.start {
+    self = Playhead(tune)
+  } else if tune.handful != @tune.handful {
+    self = place(tune, @total(), 0)
+  } else {
+    self = place(tune, @origin, @played)
+  }
+}
+
+fn place(tune: Tune, origin: Count, played: BeatsPlayed) -> Playhead {
+  tally = tune.tally_at(origin.add_int(played * tune.handful))
+  Playhead { tune: copy tune, origin: copy origin, played, tally }
+}
