@@ -1,0 +1,93 @@
+.cave {
+  --floor: 7.4rem;
+  display: grid;
+  grid-template:
+    "total bubble dragon" 5rem
+    "piles piles dragon" auto
+    / minmax(9rem, 1fr) minmax(0, 2fr) minmax(0, 15rem);
+  column-gap: 0.75rem;
+  padding: 1rem 1rem 0.5rem 1.25rem;
+  background:
+    linear-gradient(#3a2533, #1c1320) bottom / 100% var(--floor) no-repeat,
+    radial-gradient(60% 75% at 55% 68%, #f3a33f38, transparent),
+    linear-gradient(#150f1f, #241733);
+}
+
+p { margin: 0 }
+
+.total { grid-area: total; color: var(--muted-foreground); font-size: 0.85rem; overflow-y: auto }
+.total strong {
+  display: block;
+  color: var(--gold);
+  font: 700 clamp(1.4rem, 2.4vw, 2.2rem) / 1.1 var(--font-heading);
+  font-variant-numeric: lining-nums tabular-nums;
+  overflow-wrap: anywhere;
+}
+
+.bubble {
+  grid-area: bubble;
+  position: relative;
+  display: grid;
+  height: 4.4rem;
+  padding: 0.3rem 0.9rem;
+  border-radius: 1rem;
+  background: #fdf1d7;
+  color: #3a1f16;
+  font: italic 600 1.05rem / 1.25 var(--font-heading);
+  font-variant-numeric: lining-nums tabular-nums;
+  text-align: center;
+}
+.bubble p { align-content: safe center; overflow-y: auto; overflow-wrap: anywhere }
+.bubble::after {
+  content: "";
+  position: absolute;
+  inset: auto -1.4rem -0.5rem auto;
+  width: 2rem;
+  height: 2rem;
+  background: inherit;
+  clip-path: polygon(0 0, 100% 100%, 0 65%);
+}
+
+.enormous { grid-template-columns: minmax(0, 1fr) minmax(0, 1fr) minmax(0, 15rem) }
+.enormous .total strong, .enormous .bubble { font-size: 0.8rem }
+
+.perch { grid-area: dragon; align-self: end; margin-bottom: calc(var(--floor) - 3.5rem) }
+
+.piles { grid-area: piles; display: flex; justify-content: center; margin: 0; padding: 0; list-style: none }
+.pile { flex: 0 1 6rem; min-width: 0; margin: 0; display: grid; grid-template: 8.5rem 2.9rem 4rem / 100%; text-align: center }
+.shelf { align-self: end; width: 100%; max-height: 100%; padding-inline: 2px }
+.gap { opacity: 0.14; filter: grayscale(0.7) }
+
+.amount { padding-top: 0.25rem; line-height: 1.1 }
+.amount b { display: block; color: #fff3d6; font-size: 1.35rem; font-variant-numeric: tabular-nums }
+.top .amount b { font-size: 1.05rem; line-height: 1.485rem }
+small { color: var(--muted-foreground); font-size: 0.72rem }
+
+.drum { position: relative; display: grid; align-content: end; justify-items: center; color: #b79f86 }
+.drum :global(svg) { width: calc(1.5rem + var(--level) * 0.27rem); max-width: 92% }
+.drum.struck { color: var(--drums) }
+.drum.struck :global(svg) { filter: drop-shadow(0 0 0.5rem var(--drums)) }
+.carry { position: absolute; top: -2.7rem; left: -0.6rem; color: var(--drums); font-weight: 700 }
+
+@media (prefers-reduced-motion: no-preference) {
+  .drum.struck :global(svg) { animation: strike 260ms ease-out; transform-origin: bottom }
+}
+
+@keyframes strike { 30% { scale: 1.3 0.8 } }
+
+@media (max-width: 44rem) {
+  .cave, .enormous {
+    grid-template:
+      "total dragon" 3.6rem
+      "bubble dragon" auto
+      "piles piles" auto
+      / minmax(0, 1fr) 7.5rem;
+    padding: 0.75rem 0.5rem 0.5rem;
+  }
+  .bubble { height: 4.8rem; font-size: 0.85rem }
+  .bubble::after { inset: -0.4rem -1.2rem auto auto; scale: 1 -1 }
+  .perch { margin: 0; align-self: center }
+  .pile { grid-template-rows: 6.5rem 2.9rem 4rem }
+  .pile small { font-size: 0.58rem; letter-spacing: -0.02em }
+  .top .amount b { font-size: 0.75rem }
+}

@@ -1,0 +1,105 @@
+// The scene: the dragon, what it says, and its piles with their drums.
+import big { Integer }
+import ../drums { Drum }
+import ../piles { Count }
+import ../session
+import ../words { Treasure, shortened, spoken, with_commas }
+import ./art
+
+const shelf_width = 80.0
+const shelf_height = 130.0
+
+// Where the things in the top pile go, as a column and a row. It's drawn full from ten upward.
+const heap_places = [
+  (1.0, 0.0), (2.0, 0.0), (1.5, 1.0), (0.0, 0.0), (0.5, 1.0),
+  (3.0, 0.0), (2.5, 1.0), (1.0, 2.0), (2.0, 2.0), (1.5, 3.0),
+]
+
+pub view Cave() {
+  live piles = session.tally.piles
+  live total = with_commas(@piles.total)
+
+  <div class="cave" class.enormous={@total.size > 20}>
+    <p class="total" tabindex={if @total.size > 20 { 0 }}>
+      <strong id="total">{@total}</strong>
+      " {Treasure.coin.noun_for(@piles.total)} in the hoard"
+    </p>
+    <div class="bubble">
+      <p id="speech" tabindex={if @total.size > 20 { 0 }}>
+        "{spoken(@piles)}!"
+      </p>
+    </div>
+    <ol class="piles" aria-label="The piles, from the largest down">
+      <TopPile treasure={Treasure.at(@piles.sizes.size)} amount={@piles.top}/>
+      for level in reverse 0..@piles.sizes.size {
+        <Pile
+          level={level}
+          size={@piles.sizes[level]}
+          amount={@piles.digits[level]}
+          has_carried={session.tally.carries[level]}
+          beat_key={@total}
+        />
+      }
+    </ol>
+    // A new key draws it afresh, which starts its animation again.
+    <div class="perch">
+      <art.Dragon key={@total} is_speaking={session.tally.before is not none}/>
+    </div>
+  </div>
+}
+
+// A pile has a place for each thing that it takes to fill it.
+view Pile(level: Int, size: Int, amount: Int, has_carried: Bool, beat_key: Str) {
+  live treasure = Treasure.at(level)
+  live drum = Drum.at(level)
+  live columns = if size <= 4 { 1 } else if size <= 8 { 2 } else { 3 }
+  live cell =
+    min(38.0, min(shelf_width / F64(@columns), shelf_height / F64(size.ceil_div(@columns))))
+
+  <li class="pile pile-{@treasure.name}">
+    <svg class="shelf" viewBox="0 0 {shelf_width} {shelf_height}" aria-hidden="true">
+      for place in 0..size {
+        x = shelf_width / 2.0 + (F64(place % @columns) - F64(@columns) / 2.0) * @cell
+        y = shelf_height - F64(place / @columns + 1) * @cell
+        <g
+          class={if place < amount { "thing" } else { "gap" }}
+          transform="translate({x} {y}) scale({@cell / 25.0})"
+        >
+          <art.TreasureShape treasure={@treasure}/>
+        </g>
+      }
+    </svg>
+    <p class="amount">
+      <b>{amount}</b> <small>{@treasure.noun_for(Integer.from_int(amount))}</small>
+    </p>
+    <div
+      class="drum"
+      class.struck={session.beat.strikes.has(@drum)}
+      key={beat_key}
+      style.--level={level}
+    >
+      if has_carried { <span class="carry" aria-label="carried">"↖"</span> }
+      <art.DrumShape/>
+      <small>{@drum.label}</small>
+    </div>
+  </li>
+}
+
+view TopPile(treasure: Treasure, amount: Count) {
+  live drawn = min(amount.to_int() else heap_places.size, heap_places.size)
+
+  <li class="pile top pile-{treasure.name}">
+    <svg class="shelf" viewBox="0 0 {shelf_width} {shelf_height}" aria-hidden="true">
+      for place, (column, row) in heap_places key place {
+        <g
+          class={if place < @drawn { "thing" } else { "gap" }}
+          transform="translate({column * 20.0} {shelf_height - 20.0 - row * 18.0}) scale(0.82)"
+        >
+          <art.TreasureShape treasure={treasure}/>
+        </g>
+      }
+    </svg>
+    <p class="amount"><b>{shortened(amount)}</b> <small>{treasure.noun_for(amount)}</small></p>
+    <div class="drum"><small>"never full"</small></div>
+  </li>
+}

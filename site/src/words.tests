@@ -1,0 +1,17 @@
+fn say(total: Int) -> Text { spoken(Piles.of(Integer.from_int(total), [4, 3])) }
+
+test "the dragon names each pile that has something in it" {
+  expect say(0) == "Not a single coin"
+  expect say(1) == "1 coin"
+  expect say(14) == "1 bag and 2 coins"
+  expect say(12_007) == "1,000 bags, 1 stack and 3 coins"
+}
+
+test "commas go between the thousands" (count: u32) {
+  expect with_commas(Integer.from_int(count)) == Int(count).with_commas()
+}
+
+test "only a long number is shortened" {
+  expect shortened(Integer.from_int(999_999)) == "999,999"
+  expect shortened(Integer.from_int(1_230_045)) == "…0045"
+}
