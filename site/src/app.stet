@@ -1,5 +1,8 @@
+import ./speaker { BrowserSpeaker, Speaker }
 import ./views/cave { Cave }
 import ./views/transport { Transport }
+
+with Speaker = BrowserSpeaker {}
 
 view Page() {
   <main class="dark">

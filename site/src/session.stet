@@ -1,16 +1,76 @@
 // The tune that's open, and where the dragon has got to in it.
-import ./music
+import ./music { Beat }
 import ./playhead { Playhead }
+import ./speaker { Speaker }
 import ./tune { Tune }
 
+// After a longer stall than this, as when a laptop sleeps, the dragon doesn't hurry to catch up.
+const longest_delay = 100ms
+
 pub var playhead = Playhead(Tune { sizes: [4, 3, 2, 4, 2], handful: 7 })
+pub var is_playing = false
+pub var can_make_sound = true
 
 pub live tune = @playhead.tune
 pub live tally = @playhead.tally
 pub live beat = music.beat_of(@tune, @tally)
 
-pub fn step_forward() { @playhead.advance() }
+task keep_time {
+  run while @is_playing
 
-pub fn step_back() { @playhead.step_back() }
+  var due = Clock.monotonic()
+  var gap: Duration? = none
+  loop {
+    @playhead.advance()
+    Speaker.play(@beat, gap)
+    gap = @tune.beat_length()
+    due += @tune.beat_length()
+    await sleep(due - Clock.monotonic())
+    if Clock.monotonic() - due > longest_delay { due = Clock.monotonic() }
+  }
+}
+
+pub fn play() {
+  @can_make_sound = Speaker.wake()
+  @is_playing = true
+}
+
+pub fn pause() {
+  if not @is_playing { return }
+  @is_playing = false
+
+  // A beat with nothing in it lets the last notes die away.
+  Speaker.play(Beat { notes: [], strikes: [] }, @tune.beat_length())
+}
+
+pub fn play_or_pause() {
+  if @is_playing { pause() } else { play() }
+}
+
+pub fn step_forward() {
+  pause()
+  @playhead.advance()
+  sound_this_beat()
+}
+
+pub fn step_back() {
+  pause()
+  if not @playhead.can_step_back() { return }
+  @playhead.step_back()
+  sound_this_beat()
+}
 
 pub fn rewind() { @playhead = Playhead(@tune) }
+
+pub fn change(edit_tune: fn(edit Tune)) {
+  var changed = copy @tune
+  edit_tune(edit changed)
+  @playhead.retune(changed)
+}
+
+// While the tune is playing, an extra beat would trip up the rhythm.
+fn sound_this_beat() {
+  if @is_playing { return }
+  @can_make_sound = Speaker.wake()
+  Speaker.play(@beat, none)
+}

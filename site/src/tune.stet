@@ -79,3 +79,5 @@ pub fn Tune.voice(self, part: Part) -> edit Voice {
 }
 
 pub fn Tune.tally_at(self, total: Count) -> Tally { Tally.at(total, @sizes, @handful) }
+
+pub fn Tune.beat_length(self) -> Duration { 1m / @tempo }

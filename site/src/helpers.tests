@@ -1,0 +1,32 @@
+// What the page tests share.
+import test_tabs { BrowserTab, css }
+import ./music { Beat }
+import ./speaker { Speaker }
+import ./tune { Part }
+
+pub data FakeSpeaker { works: Bool = true }
+
+pub FakeSpeaker is Speaker {
+  fn wake(self) -> Bool { @works }
+
+  fn play(self, _beat: Beat, _gap: Duration?) {}
+}
+
+// The beats that have reached the speaker, apart from the rest that a pause sends.
+pub fn heard() -> List<Beat> {
+  Speaker.play.calls
+    .map(call => call.args.beat)
+    .filter(beat => beat != Beat { notes: [], strikes: [] })
+}
+
+pub fn struck_pitches(beats: [Beat], part: Part) -> List<Int> {
+  beats
+    .flat_map(beat => beat.notes.filter(note => note.part == part and note.is_struck))
+    .map(note => note.pitch)
+}
+
+pub fn text_of(tab: BrowserTab, selector: Str) -> Text { tab.texts(css(selector)).join(" | ") }
+
+pub fn add_handfuls(tab: BrowserTab, count: Int) {
+  for _ in 0..count { tab.click("Add one handful") }
+}

@@ -1,0 +1,74 @@
+// The way out for sound. It's a port so that tests can hear what's played.
+import browser
+import ./music { Beat }
+import ./synth { Synth }
+
+// A beat is sent this many seconds early, so that a late timer doesn't upset the rhythm.
+const usual_lead = 0.07
+const least_lead = 0.005
+const most_lead = 0.15
+const stalled_lead = 1.5
+
+pub port Speaker {
+  // A browser only allows sound after a click or a key press, so call this from one. It returns
+  // false if there's no way to make sound.
+  wake() -> Bool
+
+  // Plays a beat `gap` after the last one, or as soon as it can if there's no gap to keep.
+  play(beat: Beat, gap: Duration?)
+}
+
+pub data BrowserSpeaker {}
+
+var context: AudioContext? = none
+var synth: Synth? = none
+var last_start = 0.0
+
+pub BrowserSpeaker is Speaker {
+  fn wake(self) -> Bool { open() }
+
+  fn play(self, beat: Beat, gap: Duration?) { schedule(beat, gap) }
+}
+
+fn open() -> Bool {
+  if not window.supports("AudioContext") { return false }
+  if @context is none {
+    opened = AudioContext()
+    @synth = Synth(opened)
+    @context = opened
+  }
+
+  resume()
+  true
+}
+
+action resume() {
+  overlap if running
+
+  opened = @context else return
+  await opened.resume() catch _ {}
+}
+
+fn schedule(beat: Beat, gap: Duration?) {
+  opened = @context else return
+  @last_start = start_time(@last_start, gap, opened.current_time) else return
+  if edit @synth is some(player) { player.play(beat, @last_start) }
+}
+
+// The audio clock drifts from the page's, and may be slow to start, so beats that are getting ahead
+// of it close up a little. If it has stopped they're dropped, or they'd all come out later.
+fn start_time(last: F64, gap: Duration?, now: F64) -> F64? {
+  seconds = gap?.float_seconds() else return now + usual_lead
+  lead = last + seconds - now
+  if lead < least_lead { return now + usual_lead }
+  if lead > stalled_lead { return none }
+  last + if lead > most_lead { seconds * 0.875 } else { seconds }
+}
+
+test "beats are evenly spaced, unless the two clocks have parted" {
+  expect start_time(10.0, 250ms, 10.2) == 10.25
+  expect start_time(10.0, none, 9.0) == 9.0 + usual_lead
+  expect start_time(10.0, 250ms, 11.0) == 11.0 + usual_lead
+  expect start_time(10.0, 1s, 10.5) == 10.875
+  expect start_time(10.0, 250ms, 8.0) is none
+}
