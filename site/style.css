@@ -22,7 +22,16 @@ main { max-width: 84rem; margin-inline: auto; padding: 1rem 1.25rem 3rem; displa
 .masthead h1 { margin: 0; color: var(--gold); font-size: clamp(1.5rem, 4vw, 2rem) }
 .masthead p { margin: 0; color: var(--muted-foreground) }
 
-.stage { min-width: 0; overflow: hidden; border: 1px solid var(--edge); border-radius: 1rem; background: var(--panel) }
+.workspace { display: grid; grid-template-columns: minmax(0, 1fr) 21rem; gap: 1rem }
+
+.stage, .panel { min-width: 0; border: 1px solid var(--edge); border-radius: 1rem; background: var(--panel) }
+.stage { overflow: hidden }
+.panel { display: flex; flex-direction: column; gap: 0.75rem; padding: 1rem }
+.panel h2 { margin: 0; font-size: 1.2rem }
+
+@media (max-width: 66rem) {
+  .workspace { grid-template-columns: minmax(0, 1fr) }
+}
 
 @media (max-width: 44rem) {
   main { padding-inline: 0.5rem }

@@ -1,5 +1,7 @@
+import widgets/toasts
 import ./speaker { BrowserSpeaker, Speaker }
 import ./views/cave { Cave }
+import ./views/counting { Counting }
 import ./views/transport { Transport }
 
 with Speaker = BrowserSpeaker {}
@@ -12,9 +14,13 @@ view Page() {
         <p>"A handful of coins on every beat. The piles sing, and every carry strikes a drum."</p>
       </hgroup>
     </header>
-    <section class="stage" aria-label="The dragon's cave">
-      <Cave/>
-      <Transport/>
-    </section>
+    <div class="workspace">
+      <section class="stage" aria-label="The dragon's cave">
+        <Cave/>
+        <Transport/>
+      </section>
+      <Counting/>
+    </div>
+    <toasts.ToastList/>
   </main>
 }

@@ -1,5 +1,6 @@
 // The tune that's open, and where the dragon has got to in it.
 import ./music { Beat }
+import ./piles { Count }
 import ./playhead { Playhead }
 import ./speaker { Speaker }
 import ./tune { Tune }
@@ -66,6 +67,13 @@ pub fn change(edit_tune: fn(edit Tune)) {
   var changed = copy @tune
   edit_tune(edit changed)
   @playhead.retune(changed)
+}
+
+// The tune then starts from this count.
+pub fn jump_to(count: Count) {
+  change((edit it) => it.start = count)
+  rewind()
+  sound_this_beat()
 }
 
 // While the tune is playing, an extra beat would trip up the rhythm.

@@ -51,7 +51,9 @@ p { margin: 0 }
 .enormous { grid-template-columns: minmax(0, 1fr) minmax(0, 1fr) minmax(0, 15rem) }
 .enormous .total strong, .enormous .bubble { font-size: 0.8rem }
 
-.perch { grid-area: dragon; align-self: end; margin-bottom: calc(var(--floor) - 3.5rem) }
+.perch { grid-area: dragon; align-self: end }
+.handful { height: 4.2rem; color: #fff3d6; font-size: 0.8rem; line-height: 1.25; text-align: center }
+.handful small { display: block }
 
 .piles { grid-area: piles; display: flex; justify-content: center; margin: 0; padding: 0; list-style: none }
 .pile { flex: 0 1 6rem; min-width: 0; margin: 0; display: grid; grid-template: 8.5rem 2.9rem 4rem / 100%; text-align: center }
@@ -86,7 +88,8 @@ small { color: var(--muted-foreground); font-size: 0.72rem }
   }
   .bubble { height: 4.8rem; font-size: 0.85rem }
   .bubble::after { inset: -0.4rem -1.2rem auto auto; scale: 1 -1 }
-  .perch { margin: 0; align-self: center }
+  .perch { align-self: center }
+  .handful { display: none }
   .pile { grid-template-rows: 6.5rem 2.9rem 4rem }
   .pile small { font-size: 0.58rem; letter-spacing: -0.02em }
   .top .amount b { font-size: 0.75rem }

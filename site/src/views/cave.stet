@@ -44,6 +44,7 @@ pub view Cave() {
     // A new key draws it afresh, which starts its animation again.
     <div class="perch">
       <art.Dragon key={@total} is_speaking={session.tally.before is not none}/>
+      <p class="handful"><small>"Each handful is"</small>{spoken(session.tally.handful)}</p>
     </div>
   </div>
 }
