@@ -25,7 +25,7 @@ main { max-width: 84rem; margin-inline: auto; padding: 1rem 1.25rem 3rem; displa
 .workspace { display: grid; grid-template-columns: minmax(0, 1fr) 21rem; gap: 1rem }
 
 .stage, .panel { min-width: 0; border: 1px solid var(--edge); border-radius: 1rem; background: var(--panel) }
-.stage { overflow: hidden }
+.stage { display: flex; flex-direction: column; overflow: hidden }
 .panel { display: flex; flex-direction: column; gap: 0.75rem; padding: 1rem }
 .panel h2 { margin: 0; font-size: 1.2rem }
 

@@ -2,6 +2,7 @@ import widgets/toasts
 import ./speaker { BrowserSpeaker, Speaker }
 import ./views/cave { Cave }
 import ./views/counting { Counting }
+import ./views/score { Score }
 import ./views/transport { Transport }
 
 with Speaker = BrowserSpeaker {}
@@ -18,6 +19,7 @@ view Page() {
       <section class="stage" aria-label="The dragon's cave">
         <Cave/>
         <Transport/>
+        <Score/>
       </section>
       <Counting/>
     </div>

@@ -10,6 +10,8 @@ pub data Note { part: Part, pitch: Int, is_struck: Bool }
 // All that's heard on one beat.
 pub data Beat { notes: List<Note>, strikes: List<Drum> }
 
+pub fn Beat.note_for(self, part: Part) -> Note? { @notes.first_where(note => note.part == part) }
+
 pub fn beat_of(tune: Tune, tally: Tally) -> Beat {
   // Each carry makes one strike on its own drum, and nothing else strikes one.
   claim every drum: Drum {

@@ -15,8 +15,8 @@ pub spec fn is_after(tally: Tally, tune: Tune, origin: Count, beats: Int) -> Boo
     and tally.piles.total.value() == origin.value() + beats * tune.handful
 }
 
-// The beats that come after the count `origin`.
-pub fn phrase(tune: Tune, origin: Count) -> List<Tally> {
+// The phrase that comes after the count `origin`.
+pub fn tallies_after(tune: Tune, origin: Count) -> List<Tally> {
   claim result.size == phrase_beats
   claim every beat, tally in result { is_after(tally, tune, origin, beat + 1) }
 

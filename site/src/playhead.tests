@@ -38,5 +38,6 @@ test "new sizes keep the place, a new handful begins a phrase, and a new start j
 }
 
 test "a phrase lists the beats that the playhead goes through" {
-  expect phrase(threes, threes.start) == List.filled_by(64, beat => after_beats(beat + 1).tally)
+  expect tallies_after(threes, threes.start)
+    == List.filled_by(64, beat => after_beats(beat + 1).tally)
 }

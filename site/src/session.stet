@@ -1,7 +1,7 @@
 // The tune that's open, and where the dragon has got to in it.
 import ./music { Beat }
 import ./piles { Count }
-import ./playhead { Playhead }
+import ./playhead { BeatsPlayed, Playhead, tallies_after }
 import ./speaker { Speaker }
 import ./tune { Tune }
 
@@ -15,6 +15,10 @@ pub var can_make_sound = true
 pub live tune = @playhead.tune
 pub live tally = @playhead.tally
 pub live beat = music.beat_of(@tune, @tally)
+
+// The origin is a value of its own so that the phrase isn't worked out again on every beat.
+live origin = @playhead.origin
+pub live phrase = tallies_after(@tune, @origin).map(counted => music.beat_of(@tune, counted))
 
 task keep_time {
   run while @is_playing
@@ -58,6 +62,11 @@ pub fn step_back() {
   pause()
   if not @playhead.can_step_back() { return }
   @playhead.step_back()
+  sound_this_beat()
+}
+
+pub fn seek(played: BeatsPlayed) {
+  @playhead.seek(played)
   sound_this_beat()
 }
 

@@ -1,5 +1,6 @@
 // How the page names piles and writes numbers.
 import big { Integer }
+import ./tune { Key }
 import ./piles { Count, Piles }
 
 const longest_short_number = 6
@@ -53,3 +54,5 @@ pub fn spoken(piles: Piles) -> Text {
   last = parts.pop() else return "Not a single coin"
   if parts.is_empty() { last } else { "{parts.join(", ")} and {last}" }
 }
+
+pub fn pitch_name(pitch: Int) -> Text { "{Key.all[pitch % 12].label}{pitch / 12 - 1}" }

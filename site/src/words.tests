@@ -15,3 +15,5 @@ test "only a long number is shortened" {
   expect shortened(Integer.from_int(999_999)) == "999,999"
   expect shortened(Integer.from_int(1_230_045)) == "…0045"
 }
+
+expect [60, 70, 31].map(pitch_name) == ["C4", "B♭4", "G1"]
