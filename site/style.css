@@ -27,7 +27,8 @@ main { max-width: 84rem; margin-inline: auto; padding: 1rem 1.25rem 3rem; displa
 .stage, .panel { min-width: 0; border: 1px solid var(--edge); border-radius: 1rem; background: var(--panel) }
 .stage { display: flex; flex-direction: column; overflow: hidden }
 .panel { display: flex; flex-direction: column; gap: 0.75rem; padding: 1rem }
-.panel h2 { margin: 0; font-size: 1.2rem }
+.panel h2 { margin: 0; font: 700 1.25rem var(--font-heading) }
+.panel hgroup p { margin: 0.25rem 0 0; color: var(--muted-foreground); font-size: 0.85rem }
 
 @media (max-width: 66rem) {
   .workspace { grid-template-columns: minmax(0, 1fr) }

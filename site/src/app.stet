@@ -1,4 +1,5 @@
 import widgets/toasts
+import ./views/voices { Voices }
 import ./speaker { BrowserSpeaker, Speaker }
 import ./views/cave { Cave }
 import ./views/counting { Counting }
@@ -22,6 +23,7 @@ view Page() {
         <Score/>
       </section>
       <Counting/>
+      <Voices/>
     </div>
     <toasts.ToastList/>
   </main>

@@ -22,12 +22,14 @@ fn damping_seconds(part: Part) -> F64 {
   if part == :bass { 0.025 } else { 0.11 }
 }
 
+data Ringing { pitch: Int, damper: GainNode }
+
 pub type Synth {
   context: BaseAudioContext,
   output: AudioNode,
   noise: AudioBuffer,
   // The note that each voice is ringing with.
-  ringing: Map<Part, GainNode> = Map(),
+  ringing: Map<Part, Ringing> = Map(),
 }
 
 pub fn Synth.new(context: BaseAudioContext) -> Synth {
@@ -36,16 +38,20 @@ pub fn Synth.new(context: BaseAudioContext) -> Synth {
 
 pub fn Synth.play(edit self, beat: Beat, time: F64) {
   for part in Part.all {
-    if not beat.notes.any(note => note.part == part and not note.is_struck) { @damp(part, time) }
-  }
-
-  for note in beat.notes {
-    if note.is_struck { @pluck(note, time) }
+    note = beat.note_for(part)
+    if note is some(held) and @is_holding(held) { continue }
+    @damp(part, time)
+    if note is some(fresh) { @pluck(fresh, time) }
   }
 
   for drum in beat.strikes {
     for tone in drum_tones(drum) { @sound(tone, time, @output) }
   }
+}
+
+// After a pause or a jump, a note that should be held isn't ringing yet, and has to be started.
+fn Synth.is_holding(self, note: Note) -> Bool {
+  not note.is_struck and @ringing.get(note.part)?.pitch == note.pitch
 }
 
 fn Synth.pluck(edit self, note: Note, time: F64) {
@@ -54,12 +60,12 @@ fn Synth.pluck(edit self, note: Note, time: F64) {
   damper.connect(panner)
   panner.connect(@output)
   for tone in note_tones(note.part, note.pitch) { @sound(tone, time, damper) }
-  @ringing[note.part] = damper
+  @ringing[note.part] = Ringing { pitch: note.pitch, damper }
 }
 
 fn Synth.damp(edit self, part: Part, time: F64) {
-  damper = @ringing.swap_remove(part) else return
-  damper.gain.set_target_at_time(0, time, damping_seconds(part))
+  note = @ringing.swap_remove(part) else return
+  note.damper.gain.set_target_at_time(0, time, damping_seconds(part))
 }
 
 fn Synth.sound(self, tone: Tone, time: F64, destination: AudioNode) {
