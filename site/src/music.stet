@@ -4,8 +4,9 @@ import ./piles { Piles, divide }
 import ./tally { Tally, same_count_same_tally }
 import ./tune { Part, Scale, Tune, Voice }
 
-// A pitch is in semitones, and middle C is 60. A note that isn't struck is held from the last beat.
-pub data Note { part: Part, pitch: Int, is_struck: Bool }
+// The step counts up the scale from the voice's lowest note. The pitch is in semitones, and middle
+// C is 60. A note that isn't struck is held from the last beat.
+pub data Note { part: Part, step: Int, pitch: Int, is_struck: Bool }
 
 // All that's heard on one beat.
 pub data Beat { notes: List<Note>, strikes: List<Drum> }
@@ -38,23 +39,21 @@ fn strikes_of(tally: Tally) -> List<Drum> {
   Drum.all.filter(drum => tally.carries.get(Int(drum)) == true)
 }
 
-pub fn note_of(tune: Tune, part: Part, tally: Tally) -> Note {
-  pitch = pitch_of(tune, part, tally.piles)
+fn note_of(tune: Tune, part: Part, tally: Tally) -> Note {
+  // However large the hoard, a voice stays in its range.
+  claim 0 <= result.pitch - (part.lowest_pitch + tune.key.shift) <= 12 * part.octaves
+
+  (voice, scale) = (tune.voice(part), tune.scale.semitones)
+  highest = scale.size * part.octaves
+  step = step_of(voice, tally.piles, highest)
+  pitch = part.lowest_pitch + tune.key.shift + step / scale.size * 12 + scale[step % scale.size]
 
   // An empty hoard comes before the first beat, so there's no note to hold from it.
-  is_held = tune.voice(part).holds
+  is_held = voice.holds
     and tally.before is some(before)
     and not before.total.is_zero()
-    and pitch_of(tune, part, before) == pitch
-  Note { part, pitch, is_struck: not is_held }
-}
-
-fn pitch_of(tune: Tune, part: Part, piles: Piles) -> Int {
-  claim 0 <= result - (part.lowest_pitch + tune.key.shift) <= 12 * part.octaves
-
-  semitones = tune.scale.semitones
-  step = step_of(tune.voice(part), piles, semitones.size * part.octaves)
-  part.lowest_pitch + tune.key.shift + step / semitones.size * 12 + semitones[step % semitones.size]
+    and step_of(voice, before, highest) == step
+  Note { part, step, pitch, is_struck: not is_held }
 }
 
 spec fn digit_sum(voice: Voice, piles: Piles) -> Int {

@@ -1,7 +1,8 @@
 // Where the dragon has got to in a tune. The beats come in phrases, and the score shows one at a
 // time.
+import ./music { Beat, beat_of }
 import ./piles { Count }
-import ./tally { Tally }
+import ./tally { Tally, same_count_same_tally }
 import ./tune { Tune }
 
 pub const phrase_beats = 64
@@ -15,8 +16,24 @@ pub spec fn is_after(tally: Tally, tune: Tune, origin: Count, beats: Int) -> Boo
     and tally.piles.total.value() == origin.value() + beats * tune.handful
 }
 
-// The phrase that comes after the count `origin`.
-pub fn tallies_after(tune: Tune, origin: Count) -> List<Tally> {
+// The phrase that comes after the count `origin`. The score and the survey both get theirs here.
+pub fn phrase_after(tune: Tune, origin: Count) -> List<Beat> {
+  tallies_after(tune, origin).map(tally => beat_of(tune, tally))
+}
+
+// However the playhead got to a beat, what it plays there is what the phrase says.
+pub proof fn plays_its_phrase(playhead: Playhead) {
+  require playhead.played > 0
+  claim phrase_after(playhead.tune, playhead.origin)[playhead.played - 1]
+    == beat_of(playhead.tune, playhead.tally)
+
+  same_count_same_tally(
+    tallies_after(playhead.tune, playhead.origin)[playhead.played - 1],
+    playhead.tally,
+  )
+}
+
+fn tallies_after(tune: Tune, origin: Count) -> List<Tally> {
   claim result.size == phrase_beats
   claim every beat, tally in result { is_after(tally, tune, origin, beat + 1) }
 

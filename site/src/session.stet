@@ -1,7 +1,7 @@
 // The tune that's open, and where the dragon has got to in it.
 import ./music { Beat }
 import ./piles { Count }
-import ./playhead { BeatsPlayed, Playhead, tallies_after }
+import ./playhead { BeatsPlayed, Playhead, phrase_after }
 import ./speaker { Speaker }
 import ./tune { Tune }
 
@@ -18,7 +18,7 @@ pub live beat = music.beat_of(@tune, @tally)
 
 // The origin is a value of its own so that the phrase isn't worked out again on every beat.
 live origin = @playhead.origin
-pub live phrase = tallies_after(@tune, @origin).map(counted => music.beat_of(@tune, counted))
+pub live phrase = phrase_after(@tune, @origin)
 
 task keep_time {
   run while @is_playing
