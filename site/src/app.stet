@@ -3,6 +3,7 @@ import ./views/voices { Voices }
 import ./speaker { BrowserSpeaker, Speaker }
 import ./views/cave { Cave }
 import ./views/counting { Counting }
+import ./views/nearby { Nearby }
 import ./views/score { Score }
 import ./views/transport { Transport }
 
@@ -23,6 +24,7 @@ view Page() {
         <Score/>
       </section>
       <Counting/>
+      <Nearby/>
       <Voices/>
     </div>
     <toasts.ToastList/>

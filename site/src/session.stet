@@ -1,8 +1,9 @@
 // The tune that's open, and where the dragon has got to in it.
 import ./music { Beat }
-import ./piles { Count }
+import ./piles { Count, Sizes }
 import ./playhead { BeatsPlayed, Playhead, phrase_after }
 import ./speaker { Speaker }
+import ./tally { Handful }
 import ./tune { Tune }
 
 // After a longer stall than this, as when a laptop sleeps, the dragon doesn't hurry to catch up.
@@ -76,6 +77,11 @@ pub fn change(edit_tune: fn(edit Tune)) {
   var changed = copy @tune
   edit_tune(edit changed)
   @playhead.retune(changed)
+}
+
+pub fn play_from_start(sizes: Sizes, handful: Handful) {
+  @playhead = Playhead(Tune { ..@tune, sizes, handful })
+  play()
 }
 
 // The tune then starts from this count.

@@ -1,0 +1,41 @@
+.nearby[aria-busy="true"] :is(.picks, .chart, .yours) { opacity: 0.45; transition: opacity 150ms 150ms }
+
+.picks { display: grid; grid-template-columns: repeat(auto-fill, minmax(15rem, 1fr)); gap: 0.6rem; margin: 0; padding: 0; list-style: none }
+.picks li { margin: 0 }
+
+.trial {
+  display: grid;
+  grid-template: "title mark" auto "line line" 2.6rem "facts facts" auto / 1fr auto;
+  gap: 0.3rem 0.75rem;
+  width: 100%;
+  padding: 0.6rem 0.75rem;
+  border: 1px solid var(--edge);
+  border-radius: var(--radius);
+  background: #140f1c;
+  text-align: start;
+}
+.picks .trial { height: 100% }
+.picks .trial:hover { border-color: var(--gold) }
+.yours { grid-template: "title line facts mark" 2rem / auto 1fr auto auto; align-items: center; border-style: dashed; background: none }
+
+.title { grid-area: title; display: flex; align-items: center; gap: 0.4rem; font-size: 0.85rem; font-weight: 600 }
+.title :global(svg) { flex: none; color: var(--gold) }
+.mark { grid-area: mark; color: var(--gold); font-size: 1.2rem; line-height: 1.2 }
+.trial small { grid-area: facts; color: var(--muted-foreground); font-size: 0.78rem }
+.trial > svg { grid-area: line; width: 100%; height: 100%; fill: none; stroke: var(--melody) }
+.trial > .harmony { stroke: var(--harmony) }
+.trial > .bass { stroke: var(--bass) }
+polyline { stroke-width: 1.5; stroke-linejoin: round; vector-effect: non-scaling-stroke }
+
+h3 { margin: 0.25rem 0 0; color: var(--muted-foreground); font: 400 0.85rem var(--font-sans); letter-spacing: 0 }
+.chart { display: flex; gap: 3px; padding: 2px; overflow-x: auto }
+.chart button { flex: 1 0 1.8rem; display: grid; align-content: end; justify-content: stretch; gap: 2px; height: 6.4rem; color: var(--muted-foreground); font-size: 0.7rem; text-align: center }
+.bar { height: calc(2px + var(--score) * 0.04rem); border-radius: 3px 3px 0 0; background: #6b5690 }
+.tick { color: var(--foreground); font-size: 0.75rem; font-weight: 600 }
+.chart button:hover .bar { background: #a99bff }
+.chart [aria-current="true"] .bar { background: var(--gold) }
+.chart [aria-current="true"] .tick { color: var(--gold) }
+
+@media (max-width: 44rem) {
+  .yours { grid-template: "title mark" auto "line line" 2.6rem "facts facts" auto / 1fr auto }
+}

@@ -1,0 +1,134 @@
+// The survey of nearby settings: a bar for each handful, and a card for each recommendation.
+import icons { Icon }
+import worker
+import ../playhead { phrase_beats }
+import ../rating { fewest_pitches }
+import ../session
+import ../survey { Survey, Trial, lead_part, survey }
+import ../tune { Part, Tune, slowest_tempo }
+import ../words { Treasure }
+
+var latest: Survey? = none
+
+// The tempo and the drums make no difference to the notes, so changing them needs no new survey.
+live subject = Tune { ..session.tune, tempo: slowest_tempo, has_drums: true }
+live is_stale = @latest?.current.tune != @subject
+
+// It's done in a worker if there is one, so that the music doesn't stumble.
+task run_survey {
+  restart on @subject
+
+  tune = @subject
+  @latest = await worker.run(() => survey(tune)) else survey(tune)
+}
+
+// A stale score was earned by other notes than would now be played.
+fn play(trial: Trial) {
+  if not @is_stale {
+    session.play_from_start(trial.tune.sizes, trial.tune.handful)
+  }
+}
+
+pub view Nearby() {
+  <section class="panel nearby" aria-busy={@is_stale}>
+    <hgroup>
+      <h2>"Shapely tunes nearby"</h2>
+      if @latest is some(found) {
+        <Method survey={found}/>
+      } else {
+        <p>"The dragon is trying them out…"</p>
+      }
+    </hgroup>
+    if @latest is some(found) and lead_part(found.current.tune) is some(part) {
+      <Picks survey={found} part={part}/>
+      <HandfulChart survey={found}/>
+    }
+  </section>
+}
+
+view Method(survey: Survey) {
+  tune = survey.current.tune
+
+  if lead_part(tune) is some(part) {
+    start = if tune.start.is_zero() { "an empty hoard" } else { "the count that you jumped to" }
+    <p id="method">
+      "The dragon tried {survey.tried} settings near yours, and heard {phrase_beats} beats of each one's {part.name}, from {start}. Repeated figures raise a score, and large leaps lower it."
+    </p>
+  } else {
+    <p id="method">"Every voice is off, so there are no notes to judge. Switch one on."</p>
+  }
+}
+
+view Picks(survey: Survey, part: Part) {
+  <div class="trial yours">
+    <span class="title">"Yours"</span>
+    <Findings trial={survey.current} part={part}/>
+  </div>
+  if survey.picks.is_empty() {
+    <p class="empty">
+      "Nothing nearby has a figure that repeats and at least {fewest_pitches} different notes. Try giving the {part.name} more piles."
+    </p>
+  }
+  <ol class="picks">
+    for rank, pick in survey.picks key rank {
+      <li>
+        <button class="plain trial" on.click={play(pick)}>
+          <span class="title">
+            <Icon name={icons.play}/>{difference(pick.tune, survey.current.tune)}
+          </span>
+          <Findings trial={pick} part={part}/>
+        </button>
+      </li>
+    }
+  </ol>
+}
+
+view Findings(trial: Trial, part: Part) {
+  live lowest = trial.pitches().min() else 0
+  live highest = trial.pitches().max() else 0
+
+  <b class="mark"><span class="sr-only">"Score "</span>{trial.rating.score}</b>
+  <svg
+    class={part.name}
+    viewBox="0 {-@highest - 1} {max(trial.line.size - 1, 1)} {@highest - @lowest + 2}"
+    preserveAspectRatio="none"
+    aria-hidden="true"
+  >
+    <polyline
+      points={List.filled_by(trial.line.size, i => "{i},{-trial.line[i].pitch}").join(" ")}
+    />
+  </svg>
+  <small>
+    "{trial.rating.repetition}% repeats · {trial.rating.leaps}% leaps"
+    if Set.of(trial.pitches()).size < fewest_pitches { " · too few notes to score" }
+  </small>
+}
+
+fn difference(nearby: Tune, current: Tune) -> Text {
+  var text = "Handful of {nearby.handful.with_commas()}"
+  for level, size in nearby.sizes {
+    if current.sizes.get(level) == size { continue }
+    text.add(", {size} {Treasure.at(level).plural} to a {Treasure.at(level + 1).name}")
+  }
+
+  text
+}
+
+view HandfulChart(survey: Survey) {
+  <h3>"Scores by handful, with your piles"</h3>
+  <div class="chart">
+    for place, trial in survey.by_handful key place {
+      (handful, score) = (trial.tune.handful, trial.rating.score)
+      <button
+        class="plain"
+        aria-label="Handful of {handful}, score {score}"
+        aria-current={handful == survey.current.tune.handful}
+        on.click={play(trial)}
+      >
+        <span class="height">{score}</span>
+        <span class="bar" style.--score={score}></span>
+        <span class="tick">{handful}</span>
+      </button>
+    }
+  </div>
+}

@@ -1,0 +1,85 @@
+import test_tabs { BrowserTab, css, open_tab, wait }
+import ../helpers { FakeSpeaker, add_handfuls, heard, text_of }
+import ../music { Note }
+import ../rating { rate }
+import ../speaker { Speaker }
+
+with test_tabs, Speaker = FakeSpeaker {}
+
+fn surveyed_tab() -> BrowserTab {
+  tab = open_tab("/")
+  wait(100ms)
+  tab
+}
+
+// Plays a card for one phrase, and compares all that it said with what reached the speaker.
+fn expect_card_to_be_true(tab: BrowserTab, rank: Int, part: Part) {
+  card = ".picks li:nth-child({rank})"
+  promised = text_of(tab, "{card} .mark, {card} small")
+  drawn = tab.attribute(css("{card} polyline"), "points")
+  earlier = heard().size
+  tab.click(css("{card} button"))
+  wait(12s)
+
+  var line = List<Note>()
+  for i, beat in heard()[earlier..earlier + 64] {
+    if beat.note_for(part) is some(note) and (note.is_struck or i == 0) { line.push(note) }
+  }
+
+  rating = rate(line)
+  expect promised == "Score {rating.score} | {rating.repetition}% repeats · {rating.leaps}% leaps"
+  expect drawn == List.filled_by(line.size, i => "{i},{-line[i].pitch}").join(" ")
+}
+
+test "a recommendation plays the notes that it was scored on, even from the middle of a tune" {
+  tab = surveyed_tab()
+  add_handfuls(tab, 9)
+  tab.click("Play")
+  expect_card_to_be_true(tab, each(1, 6), :melody)
+}
+
+test "that's so after a jump too, in another scale, with a voice that holds its notes" {
+  tab = surveyed_tab()
+  tab.type("Jump to any count", "7^77")
+  tab.click("Jump")
+  tab.type("Scale", "Hijaz")
+  tab.click("Melody")
+  tab.click("Harmony")
+  wait(100ms)
+  expect tab.has_text(css("#method"), "each one's harmony, from the count that you jumped to")
+  expect_card_to_be_true(tab, 2, :harmony)
+}
+
+test "a card names the settings that it chooses, and leaves the tempo alone" {
+  tab = surveyed_tab()
+  expect text_of(tab, ".picks li:nth-child(2) .title") == "Handful of 6, 3 coins to a stack"
+  tab.click(css(".picks li:nth-child(2) button"))
+  expect tab.value("Number of coins in a handful") == "6"
+  expect tab.value("Number of coins in a stack") == "3" and tab.value("Tempo") == "320"
+}
+
+test "a bar has the score that its handful gets once it's chosen" {
+  tab = surveyed_tab()
+  expect text_of(tab, ".chart [aria-current=true] :is(.height, .tick)") == "25 | 7"
+  tab.click("Handful of 12, score 72")
+  wait(100ms)
+  expect text_of(tab, ".yours .mark") == "Score 72" and text_of(tab, "#total") == "12"
+}
+
+test "a card can't be played while its score is out of date" {
+  tab = surveyed_tab()
+  tab.type("Scale", "Hijaz")
+  tab.click(css(".picks li:nth-child(1) button"))
+  expect tab.value("Number of coins in a handful") == "7" and tab.is_visible("Play")
+}
+
+test "when there's nothing to recommend, it says why" {
+  tab = surveyed_tab()
+  tab.click("All piles for the melody")
+  wait(100ms)
+  expect tab.count(css(".picks li")) == 0 and tab.has_text(css(".empty"), "Nothing nearby")
+  tab.click("Melody")
+  tab.click("Bass")
+  wait(100ms)
+  expect tab.is_visible("Every voice is off, so there are no notes to judge. Switch one on.")
+}
