@@ -17,8 +17,10 @@
 
 html, body { background: #100c17 }
 
-main { max-width: 84rem; margin-inline: auto; padding: 1rem 1.25rem 3rem; display: grid; gap: 1rem; background: none }
+main { max-width: 84rem; margin-inline: auto; padding: 1rem 1.25rem 3rem; display: grid; grid-template-columns: minmax(0, 1fr); gap: 0.85rem; background: none }
 
+.masthead { display: flex; flex-wrap: wrap; align-items: center; justify-content: space-between; gap: 0.5rem 1rem }
+.toolbar { --gap: 0.15rem }
 .masthead h1 { margin: 0; color: var(--gold); font-size: clamp(1.5rem, 4vw, 2rem) }
 .masthead p { margin: 0; color: var(--muted-foreground) }
 

@@ -5,6 +5,8 @@ import ./views/cave { Cave }
 import ./views/counting { Counting }
 import ./views/nearby { Nearby }
 import ./views/score { Score }
+import ./views/songs { Songs }
+import ./views/toolbar { Toolbar }
 import ./views/transport { Transport }
 
 with Speaker = BrowserSpeaker {}
@@ -16,7 +18,9 @@ view Page() {
         <h1>"The Dragon Counts Aloud"</h1>
         <p>"A handful of coins on every beat. The piles sing, and every carry strikes a drum."</p>
       </hgroup>
+      <Toolbar/>
     </header>
+    <Songs/>
     <div class="workspace">
       <section class="stage" aria-label="The dragon's cave">
         <Cave/>

@@ -1,16 +1,16 @@
 import test_tabs { css, open_tab, wait }
-import ./helpers { FakeSpeaker, add_handfuls, heard, struck_pitches, text_of }
+import ./helpers { open_sevens, FakeSpeaker, add_handfuls, heard, struck_pitches, text_of }
 
 with test_tabs, Speaker = FakeSpeaker {}
 
 test "the hoard begins empty" {
-  tab = open_tab("/")
+  tab = open_sevens()
   expect tab.texts(css("#total, #speech")) == ["0", "Not a single coin!"]
   expect tab.count(css(".thing")) == 0 and tab.is_disabled("Take a handful back")
 }
 
 test "the piles, the drawing and the dragon's words all give the total" {
-  tab = open_tab("/")
+  tab = open_sevens()
   add_handfuls(tab, 10)
 
   // A chest is 24 coins, a bag 12 and a stack 4, so 70 is 48 + 12 + 8 + 2.
@@ -23,7 +23,7 @@ test "the piles, the drawing and the dragon's words all give the total" {
 }
 
 test "the drums that light up are those of the piles that carried" {
-  tab = open_tab("/")
+  tab = open_sevens()
   add_handfuls(tab, 4)
 
   // 21 + 7 has 1 + 3 coins, then 2 + 1 + 1 stacks, then 1 + 0 + 1 bags.
@@ -33,7 +33,7 @@ test "the drums that light up are those of the piles that carried" {
 }
 
 test "a handful can be taken back, and the count can begin again" {
-  tab = open_tab("/")
+  tab = open_sevens()
   add_handfuls(tab, 3)
   tab.click("Take a handful back")
   expect tab.texts(css("#total")) == ["14"]
@@ -42,7 +42,7 @@ test "a handful can be taken back, and the count can begin again" {
 }
 
 test "playing adds a handful on every beat, and sounds its notes and carries" {
-  tab = open_tab("/")
+  tab = open_sevens()
   tab.type("Tempo", "120")
   tab.click("Play")
   wait(1750ms)
@@ -56,7 +56,7 @@ test "playing adds a handful on every beat, and sounds its notes and carries" {
 }
 
 test "pausing and going on neither skips a beat nor plays one twice" {
-  tab = open_tab("/")
+  tab = open_sevens()
   for _ in 0..4 {
     tab.click("Play")
     wait(20ms)
@@ -69,7 +69,7 @@ test "pausing and going on neither skips a beat nor plays one twice" {
 }
 
 test "the tempo holds over a minute, and adding a handful by hand pauses" {
-  tab = open_tab("/")
+  tab = open_sevens()
   tab.type("Tempo", "70")
   tab.click("Play")
   wait(59.9s)
@@ -80,7 +80,7 @@ test "the tempo holds over a minute, and adding a handful by hand pauses" {
 
 test "a browser with no sound says so, and still counts"
     with Speaker = FakeSpeaker { works: false } {
-  tab = open_tab("/")
+  tab = open_sevens()
   tab.click("Play")
   expect tab.is_visible("This browser can't make sound, so the dragon counts in silence.")
   expect text_of(tab, "#total") == "7"

@@ -1,5 +1,5 @@
 // What the page tests share.
-import test_tabs { BrowserTab, css }
+import test_tabs { BrowserTab, css, open_tab }
 import ./music { Beat }
 import ./speaker { Speaker }
 import ./tune { Part }
@@ -10,6 +10,13 @@ pub FakeSpeaker is Speaker {
   fn wake(self) -> Bool { @works }
 
   fn play(self, _beat: Beat, _gap: Duration?) {}
+}
+
+// Adds 7 coins on each beat, into piles of 4, 3, 2, 4 and 2, in C major pentatonic. The melody
+// follows every pile, and the bass holds its notes and follows the bags and up.
+pub fn open_sevens() -> BrowserTab {
+  voices = "on-each-012345678.off-hold-12345678.on-hold-2345678"
+  open_tab("/?tune=4-3-2-4-2.7.0.c.major_pentatonic.320.drums.{voices}")
 }
 
 // The beats that have reached the speaker, apart from the rest that a pause sends.

@@ -2,6 +2,7 @@
 import ./music { Beat }
 import ./piles { Count, Sizes }
 import ./playhead { BeatsPlayed, Playhead, phrase_after }
+import ./songbook { songs }
 import ./speaker { Speaker }
 import ./tally { Handful }
 import ./tune { Tune }
@@ -9,7 +10,7 @@ import ./tune { Tune }
 // After a longer stall than this, as when a laptop sleeps, the dragon doesn't hurry to catch up.
 const longest_delay = 100ms
 
-pub var playhead = Playhead(Tune { sizes: [4, 3, 2, 4, 2], handful: 7 })
+pub var playhead = Playhead(songs[0].tune)
 pub var is_playing = false
 pub var can_make_sound = true
 
@@ -79,8 +80,10 @@ pub fn change(edit_tune: fn(edit Tune)) {
   @playhead.retune(changed)
 }
 
-pub fn play_from_start(sizes: Sizes, handful: Handful) {
-  @playhead = Playhead(Tune { ..@tune, sizes, handful })
+pub fn open(chosen: Tune) { @playhead = Playhead(chosen) }
+
+pub fn play_from_start(chosen: Tune) {
+  open(chosen)
   play()
 }
 

@@ -1,5 +1,5 @@
 import test_tabs { BrowserTab, css, open_tab, role, wait }
-import ../helpers { FakeSpeaker, add_handfuls, heard, text_of }
+import ../helpers { open_sevens, FakeSpeaker, add_handfuls, heard, text_of }
 import ../speaker { Speaker }
 
 with test_tabs, Speaker = FakeSpeaker {}
@@ -10,7 +10,7 @@ fn enter(tab: BrowserTab, field: Str, text: Str) {
 }
 
 test "changing the piles sorts the same coins again" {
-  tab = open_tab("/")
+  tab = open_sevens()
   add_handfuls(tab, 10)
   enter(tab, "Number of coins in a stack", "10")
   tab.click("More stacks in a bag")
@@ -22,7 +22,7 @@ test "changing the piles sorts the same coins again" {
 }
 
 test "a new handful is added to the coins that are already there" {
-  tab = open_tab("/")
+  tab = open_sevens()
   tab.click("Play")
   enter(tab, "Number of coins in a handful", "29")
   expect tab.has_text(css(".cave .handful"), "1 chest, 1 stack and 1 coin")
@@ -31,14 +31,14 @@ test "a new handful is added to the coins that are already there" {
 }
 
 test "a size that makes no sense is refused, and the old one comes back" {
-  tab = open_tab("/")
+  tab = open_sevens()
   enter(tab, "Number of coins in a stack", each("1", "17", "", "2.5", "four"))
   expect tab.is_visible("Choose a whole number from 2 to 16.")
   expect tab.value("Number of coins in a stack") == "4" and tab.is_disabled("Fewer bags in a chest")
 }
 
 test "jumping to a count sounds and looks the same as counting there" {
-  tab = open_tab("/")
+  tab = open_sevens()
   add_handfuls(tab, 30)
   counted = text_of(tab, ".cave")
   add_handfuls(tab, 5)
@@ -49,7 +49,7 @@ test "jumping to a count sounds and looks the same as counting there" {
 }
 
 test "an enormous hoard is counted to the last coin, and can be emptied" {
-  tab = open_tab("/")
+  tab = open_sevens()
   enter(tab, "Jump to any count", "10^30")
   add_handfuls(tab, 1)
   expect text_of(tab, "#total") == "1,000,000,000,000,000,000,000,000,000,007"
@@ -64,7 +64,7 @@ test "an enormous hoard is counted to the last coin, and can be emptied" {
 }
 
 test "jumping twice to the same count goes back there, with no extra beat while it plays" {
-  tab = open_tab("/")
+  tab = open_sevens()
   enter(tab, "Jump to any count", "100")
   tab.click("Play")
   tab.click("Jump")
@@ -72,7 +72,7 @@ test "jumping twice to the same count goes back there, with no extra beat while 
 }
 
 test "a count that can't be read is explained, and the hoard is left alone" {
-  tab = open_tab("/")
+  tab = open_sevens()
   add_handfuls(tab, 1)
   enter(tab, "Jump to any count", "-3")
   expect tab.texts(css(".jump [role=alert]"))

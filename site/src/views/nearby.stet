@@ -24,9 +24,12 @@ task run_survey {
 
 // A stale score was earned by other notes than would now be played.
 fn play(trial: Trial) {
-  if not @is_stale {
-    session.play_from_start(trial.tune.sizes, trial.tune.handful)
-  }
+  if @is_stale { return }
+  session.play_from_start(Tune {
+    ..session.tune,
+    sizes: trial.tune.sizes,
+    handful: trial.tune.handful,
+  })
 }
 
 pub view Nearby() {

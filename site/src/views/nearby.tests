@@ -1,5 +1,5 @@
 import test_tabs { BrowserTab, css, open_tab, wait }
-import ../helpers { FakeSpeaker, add_handfuls, heard, text_of }
+import ../helpers { open_sevens, FakeSpeaker, add_handfuls, heard, text_of }
 import ../music { Note }
 import ../rating { rate }
 import ../speaker { Speaker }
@@ -7,7 +7,7 @@ import ../speaker { Speaker }
 with test_tabs, Speaker = FakeSpeaker {}
 
 fn surveyed_tab() -> BrowserTab {
-  tab = open_tab("/")
+  tab = open_sevens()
   wait(100ms)
   tab
 }

@@ -1,5 +1,5 @@
 import test_tabs { BrowserTab, css, open_tab, wait }
-import ../helpers { FakeSpeaker, add_handfuls, heard, struck_pitches, text_of }
+import ../helpers { open_sevens, FakeSpeaker, add_handfuls, heard, struck_pitches, text_of }
 import ../speaker { Speaker }
 
 with test_tabs, Speaker = FakeSpeaker {}
@@ -13,7 +13,7 @@ fn drawn_melody(tab: BrowserTab) -> List<Int> {
 }
 
 test "the score shows the notes that are then played, and turns to the next phrase" {
-  tab = open_tab("/")
+  tab = open_sevens()
   first_phrase = drawn_melody(tab)
   expect first_phrase[..4] == [69, 67, 69, 64]
   tab.type("Tempo", "600")
@@ -26,21 +26,21 @@ test "the score shows the notes that are then played, and turns to the next phra
 }
 
 test "the drum lane has a dot for each carry" {
-  tab = open_tab("/")
+  tab = open_sevens()
 
   // The kick is struck as the total passes 192 and 384, which is at 28 and 55 handfuls.
   expect tab.attribute(css("[data-drum=kick]"), "d") == "M28 4h0M55 4h0"
 }
 
 test "the bass lane tells struck notes from held ones" {
-  tab = open_tab("/")
+  tab = open_sevens()
   struck = tab.count(css(".lane.bass .played"))
   add_handfuls(tab, 64)
   expect struck == struck_pitches(heard(), :bass).size and struck < 64
 }
 
 test "choosing a beat goes there, sounds it and names its notes" {
-  tab = open_tab("/")
+  tab = open_sevens()
   tab.type("Beat of this phrase", "10")
 
   // 70 has the digits 2, 1, 2 and 2, of which the bass follows the first two.
@@ -49,7 +49,7 @@ test "choosing a beat goes there, sounds it and names its notes" {
 }
 
 test "a click on the score picks the beat that's under it" {
-  tab = open_tab("/")
+  tab = open_sevens()
   lane = tab.bounding_box(css(".lane.melody svg"))
   labels_width = lane.x - tab.bounding_box(css(".score")).x
   for beat in [1, 40, 63] {

@@ -1,11 +1,11 @@
 import test_tabs { css, open_tab }
-import ../helpers { FakeSpeaker, add_handfuls, heard, struck_pitches, text_of }
+import ../helpers { open_sevens, FakeSpeaker, add_handfuls, heard, struck_pitches, text_of }
 import ../speaker { Speaker }
 
 with test_tabs, Speaker = FakeSpeaker {}
 
 test "a voice can follow a single pile" {
-  tab = open_tab("/")
+  tab = open_sevens()
   tab.click("All piles for the melody")
   expect tab.is_visible("With no piles, the melody stays on one note.")
   tab.click("coins for the melody")
@@ -17,7 +17,7 @@ test "a voice can follow a single pile" {
 }
 
 test "the key and the scale change the pitches" {
-  tab = open_tab("/")
+  tab = open_sevens()
   tab.type("Key", "A")
   tab.type("Scale", "Minor")
   add_handfuls(tab, 4)
@@ -26,7 +26,7 @@ test "the key and the scale change the pitches" {
 }
 
 test "the bass repeats its note once it stops holding" {
-  tab = open_tab("/")
+  tab = open_sevens()
   add_handfuls(tab, 5)
   expect struck_pitches(heard(), :bass) == [36, 38]
   tab.click("Hold repeats in the bass")
@@ -36,7 +36,7 @@ test "the bass repeats its note once it stops holding" {
 }
 
 test "only what's switched on is heard and drawn" {
-  tab = open_tab("/")
+  tab = open_sevens()
   for name in ["Melody", "Harmony", "Drums"] { tab.click(name) }
   add_handfuls(tab, 2)
   expect heard()[1].notes.map(note => note.part) == [:harmony, :bass] and heard()[1].strikes == []

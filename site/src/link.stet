@@ -1,0 +1,60 @@
+// Writes a tune as text that's safe in an address, and reads it back. Dots separate the fields, as
+// in "4-3-2.7.0.c.major.320.drums.on-each-012345678.off-hold-12.on-hold-2".
+import ./entry { read_count }
+import ./piles { PileSize, Sizes }
+import ./tally { Handful }
+import ./tune { Key, Scale, Tempo, Tune, Voice, max_piles }
+
+pub fn write(tune: Tune) -> Text {
+  sizes = tune.sizes.map(size => "{size}").join("-")
+  drums = if tune.has_drums { "drums" } else { "quiet" }
+  voices = [tune.melody, tune.harmony, tune.bass].map(write_voice).join(".")
+  "{sizes}.{tune.handful}.{tune.start}.{tune.key.name}.{tune.scale.name}.{tune.tempo}.{drums}.{voices}"
+}
+
+fn write_voice(voice: Voice) -> Text {
+  var text = "{if voice.is_on { "on" } else { "off" }}-{if voice.holds { "hold" } else { "each" }}-"
+  for level, is_followed in voice.follows {
+    if is_followed { text.add("{level}") }
+  }
+
+  text
+}
+
+pub fn read_tune(text: Str) -> Tune? {
+  [sizes, handful, start, key, scale, tempo, drums, melody, harmony, bass] =
+    text.split('.').list() else return none
+  Tune {
+    sizes: try read_sizes(sizes),
+    handful: try Handful.of(try handful.to_int()),
+    start: read_count(start) catch _ { return none },
+    key: try Key.from_name(key),
+    scale: try Scale.from_name(scale),
+    tempo: try Tempo.of(try tempo.to_int()),
+    has_drums: try read_switch(drums, "drums", "quiet"),
+    melody: try read_voice(melody),
+    harmony: try read_voice(harmony),
+    bass: try read_voice(bass),
+  }
+}
+
+fn read_sizes(text: Str) -> Sizes? {
+  var sizes = List<PileSize>()
+  for size in text.split('-') { sizes.push(try PileSize.of(try size.to_int())) }
+  Sizes.of(sizes)
+}
+
+fn read_voice(text: Str) -> Voice? {
+  [state, repeats, levels] = text.split('-').list() else return none
+  var follows = [false; max_piles]
+  for digit in levels.bytes { follows[try digit.to_digit(max_piles)] = true }
+  Voice {
+    is_on: try read_switch(state, "on", "off"),
+    holds: try read_switch(repeats, "hold", "each"),
+    follows,
+  }
+}
+
+fn read_switch(word: Str, yes: Str, no: Str) -> Bool? {
+  if word == yes { true } else if word == no { false } else { none }
+}

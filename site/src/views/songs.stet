@@ -1,0 +1,18 @@
+// A button for each tune in the songbook.
+import ../session
+import ../songbook { songs }
+
+pub view Songs() {
+  <div class="songs" role="group" aria-label="Tunes to start from">
+    <span>"Try"</span>
+    for song in songs {
+      <button
+        class="small"
+        aria-pressed={song.tune == session.tune}
+        on.click={session.play_from_start(song.tune)}
+      >
+        {song.title}
+      </button>
+    }
+  </div>
+}
