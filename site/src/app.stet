@@ -3,6 +3,7 @@ import ./views/voices { Voices }
 import ./speaker { BrowserSpeaker, Speaker }
 import ./views/cave { Cave }
 import ./views/counting { Counting }
+import ./views/help
 import ./views/nearby { Nearby }
 import ./views/score { Score }
 import ./views/songs { Songs }
@@ -12,7 +13,7 @@ import ./views/transport { Transport }
 with Speaker = BrowserSpeaker {}
 
 view Page() {
-  <main class="dark">
+  <main class="dark" on.keydown={help.press(event)}>
     <header class="masthead">
       <hgroup>
         <h1>"The Dragon Counts Aloud"</h1>
@@ -31,6 +32,7 @@ view Page() {
       <Nearby/>
       <Voices/>
     </div>
+    <help.Help/>
     <toasts.ToastList/>
   </main>
 }

@@ -1,11 +1,12 @@
 // The tune that's open, and where the dragon has got to in it.
+import extra/undo { History }
 import ./music { Beat }
 import ./piles { Count, Sizes }
 import ./playhead { BeatsPlayed, Playhead, phrase_after }
 import ./songbook { songs }
 import ./speaker { Speaker }
 import ./tally { Handful }
-import ./tune { Tune }
+import ./tune { Tempo, Tune }
 
 // After a longer stall than this, as when a laptop sleeps, the dragon doesn't hurry to catch up.
 const longest_delay = 100ms
@@ -13,6 +14,10 @@ const longest_delay = 100ms
 pub var playhead = Playhead(songs[0].tune)
 pub var is_playing = false
 pub var can_make_sound = true
+
+// Undo brings back the count too, since the same settings sound different from another one.
+pub var history = History<Playhead>.new(max_steps: 200)
+var is_adjusting_tempo = false
 
 pub live tune = @playhead.tune
 pub live tally = @playhead.tally
@@ -74,24 +79,53 @@ pub fn seek(played: BeatsPlayed) {
 
 pub fn rewind() { @playhead = Playhead(@tune) }
 
+// Begins with this tune, leaving nothing to undo.
+pub fn open(chosen: Tune) { @playhead = Playhead(chosen) }
+
 pub fn change(edit_tune: fn(edit Tune)) {
   var changed = copy @tune
   edit_tune(edit changed)
+  if changed == @tune { return }
+  remember()
   @playhead.retune(changed)
 }
 
-pub fn open(chosen: Tune) { @playhead = Playhead(chosen) }
+// A slider sends many tempos in a row, and one Undo takes back them all.
+pub fn set_tempo(tempo: Tempo) {
+  if not @is_adjusting_tempo { remember() }
+  @is_adjusting_tempo = true
+  @playhead.retune(Tune { ..@tune, tempo })
+}
 
 pub fn play_from_start(chosen: Tune) {
-  open(chosen)
+  restart_with(chosen)
   play()
 }
 
 // The tune then starts from this count.
 pub fn jump_to(count: Count) {
-  change((edit it) => it.start = count)
-  rewind()
+  restart_with(Tune { ..@tune, start: count })
   sound_this_beat()
+}
+
+pub fn undo() {
+  @is_adjusting_tempo = false
+  @history.undo(edit @playhead)
+}
+
+pub fn redo() {
+  @is_adjusting_tempo = false
+  @history.redo(edit @playhead)
+}
+
+fn restart_with(chosen: Tune) {
+  if chosen != @tune { remember() }
+  @playhead = Playhead(chosen)
+}
+
+fn remember() {
+  @history.record(@playhead)
+  @is_adjusting_tempo = false
 }
 
 // While the tune is playing, an extra beat would trip up the rhythm.

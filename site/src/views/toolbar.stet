@@ -1,11 +1,34 @@
 // The buttons that act on the tune as a whole.
 import icons { Icon }
+import ../session
+import ./help
 import ../address
 
 pub view Toolbar() {
   <div class="row toolbar">
+    <button
+      class="ghost icon"
+      aria-label="Undo"
+      title="Undo"
+      disabled={not session.history.can_undo()}
+      on.click={session.undo()}
+    >
+      <Icon name={icons.undo_2}/>
+    </button>
+    <button
+      class="ghost icon"
+      aria-label="Redo"
+      title="Redo"
+      disabled={not session.history.can_redo()}
+      on.click={session.redo()}
+    >
+      <Icon name={icons.redo_2}/>
+    </button>
     <button class="ghost" on.click={address.copy_link()}>
       <Icon name={icons.link}/>"Copy link"
+    </button>
+    <button class="ghost" on.click={help.show()}>
+      <Icon name={icons.book_open}/>"How it works"
     </button>
   </div>
 }

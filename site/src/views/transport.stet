@@ -45,7 +45,7 @@ pub view Transport() {
         max={fastest_tempo}
         step="10"
         value={session.tune.tempo}
-        on.input={session.change((edit it) => it.tempo = value)}
+        on.input={session.set_tempo(value)}
       />
       <span>"{session.tune.tempo} handfuls a minute"</span>
     </label>

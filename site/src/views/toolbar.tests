@@ -1,0 +1,26 @@
+import test_tabs
+import ../helpers { FakeSpeaker, add_handfuls, open_sevens, text_of }
+import ../speaker { Speaker }
+
+with test_tabs, Speaker = FakeSpeaker {}
+
+test "Undo brings back the tune and the count, and a song that's chosen twice is one step" {
+  tab = open_sevens()
+  add_handfuls(tab, 3)
+  expect tab.is_disabled("Undo")
+  tab.click("Elevenses")
+  tab.click("Elevenses")
+  tab.click("Undo")
+  expect text_of(tab, "#total") == "21" and tab.value("Number of coins in a handful") == "7"
+  expect tab.is_disabled("Undo")
+  tab.click("Redo")
+  expect tab.value("Number of coins in a handful") == "11" and tab.is_disabled("Redo")
+}
+
+test "a slide of the tempo is one step" {
+  tab = open_sevens()
+  tab.click("More coins in a handful")
+  for tempo in ["330", "340", "350"] { tab.type("Tempo", tempo) }
+  tab.click("Undo")
+  expect tab.value("Tempo") == "320" and tab.value("Number of coins in a handful") == "8"
+}
