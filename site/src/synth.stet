@@ -1,13 +1,11 @@
 // Plays the instruments with Web Audio. Times are in seconds, on the audio context's clock.
 import browser
 import random
-import ./instruments { Tone, drum_tones, note_tones }
+import ./drums { Drum }
+import ./instruments { drum_samples, hertz_of, sampled_pitch, voice_samples }
 import ./music { Beat, Note }
 import ./tune { Part }
 
-const attack_seconds = 0.004
-const bend_seconds = 0.045
-const silence = 0.0005
 const echo_seconds = 1.6
 
 // Where a voice is, from -1 on the left to 1 on the right.
@@ -27,13 +25,20 @@ data Ringing { pitch: Int, damper: GainNode }
 pub type Synth {
   context: BaseAudioContext,
   output: AudioNode,
-  noise: AudioBuffer,
+  voices: Map<Part, AudioBuffer>,
+  drums: Map<Drum, AudioBuffer>,
   // The note that each voice is ringing with.
   ringing: Map<Part, Ringing> = Map(),
 }
 
 pub fn Synth.new(context: BaseAudioContext) -> Synth {
-  Synth { context, output: cave_acoustics(context), noise: noise(context, 1.0, fades: false) }
+  rate = context.sample_rate
+  Synth {
+    context,
+    output: cave_acoustics(context),
+    voices: Map.of(Part.all, part => (part, buffer_of(context, voice_samples(part, rate)))),
+    drums: Map.of(Drum.all, drum => (drum, buffer_of(context, drum_samples(drum, rate)))),
+  }
 }
 
 pub fn Synth.play(edit self, beat: Beat, time: F64) {
@@ -44,9 +49,7 @@ pub fn Synth.play(edit self, beat: Beat, time: F64) {
     if note is some(fresh) { @pluck(fresh, time) }
   }
 
-  for drum in beat.strikes {
-    for tone in drum_tones(drum) { @sound(tone, time, @output) }
-  }
+  for drum in beat.strikes { @start(@drums[drum], time, @output) }
 }
 
 // After a pause or a jump, a note that should be held isn't ringing yet, and has to be started.
@@ -59,7 +62,8 @@ fn Synth.pluck(edit self, note: Note, time: F64) {
   panner = StereoPannerNode(@context, pan: pan_of(note.part))
   damper.connect(panner)
   panner.connect(@output)
-  for tone in note_tones(note.part, note.pitch) { @sound(tone, time, damper) }
+  speed = hertz_of(note.pitch) / hertz_of(sampled_pitch(note.part))
+  @start(@voices[note.part], time, damper, speed: speed)
   @ringing[note.part] = Ringing { pitch: note.pitch, damper }
 }
 
@@ -68,39 +72,22 @@ fn Synth.damp(edit self, part: Part, time: F64) {
   note.damper.gain.set_target_at_time(0, time, damping_seconds(part))
 }
 
-fn Synth.sound(self, tone: Tone, time: F64, destination: AudioNode) {
-  envelope = GainNode(@context, gain: 0)
-  envelope.gain.set_value_at_time(0, time)
-  envelope.gain.linear_ramp_to_value_at_time(tone.volume, time + attack_seconds)
-  envelope.gain.exponential_ramp_to_value_at_time(silence, time + tone.seconds)
-  envelope.connect(destination)
-
-  source = if tone.wave == :noise { @hiss(tone, envelope) } else { @hum(tone, time, envelope) }
+fn Synth.start(self, sound: AudioBuffer, time: F64, destination: AudioNode, speed: F64 = 1.0) {
+  source = AudioBufferSourceNode(@context, buffer: sound, playback_rate: speed)
+  source.connect(destination)
   source.start(time)
-  source.stop(time + tone.seconds)
 }
 
-fn Synth.hum(self, tone: Tone, time: F64, envelope: GainNode) -> AudioScheduledSourceNode {
-  oscillator =
-    OscillatorNode(@context, type: if tone.wave == :triangle { :triangle } else { :sine })
-  oscillator.frequency.set_value_at_time(tone.hertz * tone.bend, time)
-  oscillator.frequency.exponential_ramp_to_value_at_time(tone.hertz, time + bend_seconds)
-  oscillator.connect(envelope)
-  oscillator
-}
-
-fn Synth.hiss(self, tone: Tone, envelope: GainNode) -> AudioScheduledSourceNode {
-  source = AudioBufferSourceNode(@context, buffer: @noise)
-  band = BiquadFilterNode(@context, type: :bandpass, frequency: tone.hertz)
-  source.connect(band)
-  band.connect(envelope)
-  source
+fn buffer_of(context: BaseAudioContext, samples: [F32]) -> AudioBuffer {
+  buffer = context.create_buffer(1, samples.size, context.sample_rate)
+  buffer.copy_to_channel(Float32Array(samples), 0)
+  buffer
 }
 
 // Adds an echo, and holds the volume down when many drums are struck at once.
 fn cave_acoustics(context: BaseAudioContext) -> AudioNode {
   input = GainNode(context, gain: 0.6)
-  echo = ConvolverNode(context, buffer: noise(context, echo_seconds, fades: true))
+  echo = ConvolverNode(context, buffer: echo_of_a_clap(context))
   muffle = BiquadFilterNode(context, type: :lowpass, frequency: 3000)
   echo_volume = GainNode(context, gain: 0.3)
   limiter =
@@ -114,16 +101,16 @@ fn cave_acoustics(context: BaseAudioContext) -> AudioNode {
   input
 }
 
-fn noise(context: BaseAudioContext, seconds: F64, fades: Bool) -> AudioBuffer {
-  size = (seconds * context.sample_rate).to_int() else panic("a sample rate is finite")
+// What a clap would sound like in the cave, which is a fading noise that differs in each ear.
+fn echo_of_a_clap(context: BaseAudioContext) -> AudioBuffer {
+  size = (echo_seconds * context.sample_rate).to_int() else panic("a sample rate is finite")
   buffer = context.create_buffer(2, size, context.sample_rate)
   var dice = random.new(1)
   for channel in 0..2 {
-    samples = List.filled_by(size, at => {
-      volume = if fades { (-6.0 * F64(at) / F64(size)).exp() } else { 1.0 }
-      F32((dice.float() * 2.0 - 1.0) * volume)
-    })
-
+    samples = List.filled_by(
+      size,
+      at => F32((dice.float() * 2.0 - 1.0) * (-6.0 * F64(at) / F64(size)).exp()),
+    )
     buffer.copy_to_channel(Float32Array(samples), channel)
   }
 
