@@ -1,5 +1,6 @@
 // The buttons that act on the tune as a whole.
 import icons { Icon }
+import ../recording
 import ../session
 import ./help
 import ../address
@@ -26,6 +27,14 @@ pub view Toolbar() {
     </button>
     <button class="ghost" on.click={address.copy_link()}>
       <Icon name={icons.link}/>"Copy link"
+    </button>
+    <button
+      class="ghost"
+      title="Save the phrase on the score as a WAV file"
+      aria-busy={recording.save_phrase.running}
+      on.click={recording.save_phrase()}
+    >
+      <Icon name={icons.download}/>"Save sound"
     </button>
     <button class="ghost" on.click={help.show()}>
       <Icon name={icons.book_open}/>"How it works"

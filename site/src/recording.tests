@@ -1,0 +1,71 @@
+// These run the real synthesizer in Chromium, and listen to what it makes.
+import math { tau }
+import test_tabs { becomes_true, open_tab }
+import ./instruments { hertz_of }
+import ./wav { frame_bytes, header_bytes }
+
+with test_tabs
+
+const silent_voice = "off-each-"
+
+// Returns the left channel, from -1 to 1.
+fn record(link: Str) -> List<F64> {
+  tab = open_tab("/?tune={link}")
+
+  // The simulated browser has no sound. Asking about layout moves the test to Chromium.
+  _ = tab.bounding_box("Save sound")
+  tab.click("Save sound")
+  expect becomes_true(60s, () => tab.downloads().size == 1)
+  file = tab.downloads()[0].body
+  List.filled_by((file.size - header_bytes) / frame_bytes, frame => {
+    F64(i16.wrap(file.le16(header_bytes + frame * frame_bytes) else panic("it's in the file")))
+      / 32767.0
+  })
+}
+
+// Each beat is a fifth of a second, and this is the first half of one.
+fn onset(samples: [F64], beat: Int) -> [F64] {
+  start = (beat - 1) * sample_rate / 5
+  samples[start..start + sample_rate / 10]
+}
+
+fn strength_at(samples: [F64], hertz: F64) -> F64 {
+  var cosines = 0.0, sines = 0.0
+  for at, sample in samples {
+    angle = tau * hertz * F64(at) / F64(sample_rate)
+    cosines += sample * angle.cos()
+    sines += sample * angle.sin()
+  }
+
+  (cosines * cosines + sines * sines).sqrt()
+}
+
+fn peak(samples: [F64]) -> F64 {
+  var highest = 0.0
+  for sample in samples { highest = max(highest, sample.abs()) }
+  highest
+}
+
+test "the melody sounds at the pitches of its notes" {
+  set_time_limit(2m)
+  samples = record("16.1.0.c.major.300.quiet.on-each-0.{silent_voice}.{silent_voice}")
+  for i, pitch in [62, 64, 65, 67, 69, 71, 72] {
+    strengths =
+      List.filled_by(25, above => strength_at(onset(samples, i + 1), hertz_of(60 + above)))
+    expect strengths.all(strength => strength <= strengths[pitch - 60])
+  }
+}
+
+test "a drum sounds on the beats that carry, and on no others" {
+  set_time_limit(2m)
+  samples = record("5.2.0.c.major.300.drums.{silent_voice}.{silent_voice}.{silent_voice}")
+  struck = List.filled_by(10, i => i + 1).filter(beat => peak(onset(samples, beat)) > 0.02)
+  expect struck == [3, 5, 8, 10]
+}
+
+test "every voice and all eight drums at top speed are loud, but don't clip" {
+  set_time_limit(2m)
+  voice = "on-each-012345678"
+  samples = record("2-2-2-2-2-2-2-2.255.0.c.major.600.drums.{voice}.{voice}.{voice}")
+  expect 0.5 < peak(samples) < 1.0
+}
