@@ -38,4 +38,7 @@ main { max-width: 84rem; margin-inline: auto; padding: 1rem 1.25rem 3rem; displa
 
 @media (max-width: 44rem) {
   main { padding-inline: 0.5rem }
+  .toolbar { flex: 1; justify-content: space-between; --gap: 0 }
+  .toolbar button:not(.icon) { padding-inline: 0.4rem }
+  .toolbar button:not(.icon) svg { display: none }
 }

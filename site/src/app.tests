@@ -5,7 +5,7 @@ with test_tabs, Speaker = FakeSpeaker {}
 
 test "the hoard begins empty" {
   tab = open_sevens()
-  expect tab.texts(css("#total, #speech")) == ["0", "Not a single coin!"]
+  expect tab.texts(css("#total, #speech")) == ["0", "Nothing counted yet!"]
   expect tab.count(css(".thing")) == 0 and tab.is_disabled("Take a handful back")
 }
 
@@ -84,4 +84,20 @@ test "a browser with no sound says so, and still counts"
   tab.click("Play")
   expect tab.is_visible("This browser can't make sound, so the dragon counts in silence.")
   expect text_of(tab, "#total") == "7"
+}
+
+test "nothing spills over the side of a phone, even with every pile and a vast hoard" {
+  tab = open_sevens()
+  tab.resize(360, 740)
+  tab.click("Binary stairs")
+  tab.type("Jump to any count", "10^999")
+  tab.click("Jump")
+  wait(1s)
+  expect not tab.overflows_horizontally(css("html"))
+    and not tab.overflows_horizontally(css(".cave"))
+}
+
+test "the page survives someone who clicks and types at random" {
+  set_time_limit(2m)
+  open_sevens().run_random_steps(60)
 }

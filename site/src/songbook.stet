@@ -13,8 +13,8 @@ pub const songs: List<Song> = [
     tune: Tune {
       sizes: [4, 2, 3, 3, 3],
       handful: 9,
-      harmony: slow_voice(2),
-      bass: slow_voice(3),
+      harmony: slow_voice(3),
+      bass: slow_voice(4),
       tempo: 300,
     },
   },

@@ -51,7 +51,7 @@ pub fn spoken(piles: Piles) -> Text {
     parts.push("{with_commas(amount)} {Treasure.at(level).noun_for(amount)}")
   }
 
-  last = parts.pop() else return "Not a single coin"
+  last = parts.pop() else return "Nothing counted yet"
   if parts.is_empty() { last } else { "{parts.join(", ")} and {last}" }
 }
 

@@ -1,7 +1,7 @@
 fn say(total: Int) -> Text { spoken(Piles.of(Integer.from_int(total), [4, 3])) }
 
 test "the dragon names each pile that has something in it" {
-  expect say(0) == "Not a single coin"
+  expect say(0) == "Nothing counted yet"
   expect say(1) == "1 coin"
   expect say(14) == "1 bag and 2 coins"
   expect say(12_007) == "1,000 bags, 1 stack and 3 coins"

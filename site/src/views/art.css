@@ -2,7 +2,7 @@
 .jaw { transform-origin: 135px 95px }
 .arm { transform-origin: 166px 166px }
 .head { transform-origin: 150px 100px }
-.wing { transform-origin: 190px 165px }
+.stalactites { position: absolute; z-index: -1; inset: 0; width: 100%; height: 55% }
 
 @media (prefers-reduced-motion: no-preference) {
   .speaking .jaw { animation: speak 220ms ease-out }

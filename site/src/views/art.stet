@@ -10,13 +10,20 @@ pub view Dragon(is_speaking: Bool) {
     role="img"
     aria-label="A red dragon in spectacles"
   >
-    <ellipse cx="185" cy="270" rx="105" ry="8" fill="#0006"/>
+    <ellipse cx="180" cy="274" rx="130" ry="6" fill="#0006"/>
+    <g fill="#e9ae33" stroke="#96600f">
+      <path d="M62 274C80 250 120 240 150 250C200 236 270 244 302 274Z"/>
+      <path
+        fill="#ffd257"
+        d="M78 268a8 3.5 0 1 0 0 -.1ZM94 258a8 3.5 0 1 0 0 -.1ZM108 270a8 3.5 0 1 0 0 -.1ZM44 275a8 3.5 0 1 0 0 -.1ZM262 268a8 3.5 0 1 0 0 -.1ZM236 273a8 3.5 0 1 0 0 -.1Z"
+      />
+    </g>
     <path fill="#b5352f" d="M205 266C280 276 308 228 287 182C285 216 258 230 220 216Z"/>
     <path
       fill="#f3b43f"
       d="M280 158C298 168 305 182 301 196L288 187L274 196C270 184 272 170 280 158Z"
     />
-    <g class="wing">
+    <g>
       <path
         fill="#7d2536"
         d="M182 156C186 96 222 48 280 34C270 58 274 80 292 98C270 96 258 108 262 132C244 122 230 134 232 160C218 150 204 156 200 178Z"
@@ -166,6 +173,19 @@ pub view DrumShape() {
       fill="currentColor"
       stroke="#3d1c17"
       stroke-width="1.5"
+    />
+  </svg>
+}
+
+pub view Stalactites() {
+  <svg class="stalactites" viewBox="0 0 900 200" preserveAspectRatio="none" aria-hidden="true">
+    <path
+      fill="#2a1d3d"
+      d="M0 0V190L22 90L40 130L62 50L110 30L135 96L158 36L210 20L228 64L250 16L640 14L690 34L706 84L726 28L790 22L812 70L830 30L862 56L880 140L900 96V0Z"
+    />
+    <path
+      fill="#150e20"
+      d="M0 0V110L14 30L90 10L180 8L194 40L208 6L740 6L756 48L772 8L846 12L858 92L876 26L900 50V0Z"
     />
   </svg>
 }

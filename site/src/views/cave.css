@@ -1,5 +1,7 @@
 .cave {
   --floor: 7.4rem;
+  position: relative;
+  isolation: isolate;
   display: grid;
   grid-template:
     "total bubble dragon" 5rem
@@ -15,19 +17,23 @@
 
 p { margin: 0 }
 
-.total { grid-area: total; color: var(--muted-foreground); font-size: 0.85rem; overflow-y: auto }
+/* It rests at its end, where the digits that change are. */
+.scroller { display: flex; flex-direction: column-reverse; min-height: 0; overflow-y: auto; overflow-wrap: anywhere; scrollbar-width: thin }
+
+.total { grid-area: total; display: flex; flex-direction: column; color: var(--muted-foreground); font-size: 0.85rem }
 .total strong {
   display: block;
   color: var(--gold);
-  font: 700 clamp(1.4rem, 2.4vw, 2.2rem) / 1.1 var(--font-heading);
+  font: 700 clamp(1.4rem, 2.4vw, 2.2rem) / 1.2 var(--font-heading);
   font-variant-numeric: lining-nums tabular-nums;
-  overflow-wrap: anywhere;
 }
 
 .bubble {
   grid-area: bubble;
   position: relative;
-  display: grid;
+  display: flex;
+  flex-direction: column;
+  justify-content: center;
   height: 4.4rem;
   padding: 0.3rem 0.9rem;
   border-radius: 1rem;
@@ -37,7 +43,6 @@ p { margin: 0 }
   font-variant-numeric: lining-nums tabular-nums;
   text-align: center;
 }
-.bubble p { align-content: safe center; overflow-y: auto; overflow-wrap: anywhere }
 .bubble::after {
   content: "";
   position: absolute;
@@ -48,7 +53,8 @@ p { margin: 0 }
   clip-path: polygon(0 0, 100% 100%, 0 65%);
 }
 
-.enormous { grid-template-columns: minmax(0, 1fr) minmax(0, 1fr) minmax(0, 15rem) }
+.enormous { grid-template-rows: 6.4rem auto; grid-template-columns: minmax(0, 1fr) minmax(0, 1fr) minmax(0, 15rem) }
+.enormous .bubble { height: 5.8rem }
 .enormous .total strong, .enormous .bubble { font-size: 0.8rem }
 
 .perch { grid-area: dragon; align-self: end }
@@ -57,8 +63,8 @@ p { margin: 0 }
 
 .piles { grid-area: piles; display: flex; justify-content: center; margin: 0; padding: 0; list-style: none }
 .pile { flex: 0 1 6rem; min-width: 0; margin: 0; display: grid; grid-template: 8.5rem 2.9rem 4rem / 100%; text-align: center }
-.shelf { align-self: end; width: 100%; max-height: 100%; padding-inline: 2px }
-.gap { opacity: 0.14; filter: grayscale(0.7) }
+.shelf { width: 100%; height: 100%; padding-inline: 2px }
+.gap { opacity: 0.15 }
 
 .amount { padding-top: 0.25rem; line-height: 1.1 }
 .amount b { display: block; color: #fff3d6; font-size: 1.35rem; font-variant-numeric: tabular-nums }
@@ -90,7 +96,10 @@ small { color: var(--muted-foreground); font-size: 0.72rem }
   .bubble::after { inset: -0.4rem -1.2rem auto auto; scale: 1 -1 }
   .perch { align-self: center }
   .handful { display: none }
-  .pile { grid-template-rows: 6.5rem 2.9rem 4rem }
+  .pile { grid-template-rows: 6rem 2.9rem 3.4rem }
+  .pile-mountain, .pile-kingdom { flex-shrink: 0.9 }
+  .drum :global(svg) { width: calc(1.1rem + var(--level) * 0.16rem) }
+  .carry { left: -0.3rem; font-size: 0.7rem }
   .pile small { font-size: 0.58rem; letter-spacing: -0.02em }
   .top .amount b { font-size: 0.75rem }
 }

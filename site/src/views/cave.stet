@@ -15,19 +15,31 @@ const heap_places = [
   (3.0, 0.0), (2.5, 1.0), (1.0, 2.0), (2.0, 2.0), (1.5, 3.0),
 ]
 
+// A total with more digits than this is set in small type, in a box that scrolls.
+const most_large_digits = 15
+
 pub view Cave() {
   live piles = session.tally.piles
   live total = with_commas(@piles.total)
+  live digits = @piles.total.decimal().size
+  live is_enormous = @digits > most_large_digits
 
-  <div class="cave" class.enormous={@total.size > 20}>
-    <p class="total" tabindex={if @total.size > 20 { 0 }}>
-      <strong id="total">{@total}</strong>
-      " {Treasure.coin.noun_for(@piles.total)} in the hoard"
-    </p>
-    <div class="bubble">
-      <p id="speech" tabindex={if @total.size > 20 { 0 }}>
-        "{spoken(@piles)}!"
+  <div class="cave" class.enormous={@is_enormous}>
+    <art.Stalactites/>
+    <div class="total">
+      <div class="scroller" tabindex={if @is_enormous { 0 }}>
+        <strong id="total">{@total}</strong>
+      </div>
+      <p>
+        "{Treasure.coin.noun_for(@piles.total)} in the hoard"
+        if @is_enormous { " ({@digits.with_commas()} digits)" }
       </p>
+    </div>
+    <div class="bubble">
+      <div class="scroller" tabindex={if @is_enormous { 0 }}>
+        if @piles.total.is_zero() { <p>"Press Play, and I'll begin."</p> }
+        <p id="speech">"{spoken(@piles)}!"</p>
+      </div>
     </div>
     <ol class="piles" aria-label="The piles, from the largest down">
       <TopPile treasure={Treasure.at(@piles.sizes.size)} amount={@piles.top}/>
@@ -41,8 +53,8 @@ pub view Cave() {
         />
       }
     </ol>
-    // A new key draws it afresh, which starts its animation again.
     <div class="perch">
+      // A new key draws it afresh, which starts its animation again.
       <art.Dragon key={@total} is_speaking={session.tally.before is not none}/>
       <p class="handful"><small>"Each handful is"</small>{spoken(session.tally.handful)}</p>
     </div>
@@ -58,9 +70,14 @@ view Pile(level: Int, size: Int, amount: Int, has_carried: Bool, beat_key: Str) 
     min(38.0, min(shelf_width / F64(@columns), shelf_height / F64(size.ceil_div(@columns))))
 
   <li class="pile pile-{@treasure.name}">
-    <svg class="shelf" viewBox="0 0 {shelf_width} {shelf_height}" aria-hidden="true">
+    <svg
+      class="shelf"
+      viewBox="0 0 {F64(@columns) * @cell} {shelf_height}"
+      preserveAspectRatio="xMidYMax"
+      aria-hidden="true"
+    >
       for place in 0..size {
-        x = shelf_width / 2.0 + (F64(place % @columns) - F64(@columns) / 2.0) * @cell
+        x = F64(place % @columns) * @cell
         y = shelf_height - F64(place / @columns + 1) * @cell
         <g
           class={if place < amount { "thing" } else { "gap" }}
@@ -90,7 +107,12 @@ view TopPile(treasure: Treasure, amount: Count) {
   live drawn = min(amount.to_int() else heap_places.size, heap_places.size)
 
   <li class="pile top pile-{treasure.name}">
-    <svg class="shelf" viewBox="0 0 {shelf_width} {shelf_height}" aria-hidden="true">
+    <svg
+      class="shelf"
+      viewBox="0 0 {shelf_width} {shelf_height}"
+      preserveAspectRatio="xMidYMax"
+      aria-hidden="true"
+    >
       for place, (column, row) in heap_places key place {
         <g
           class={if place < @drawn { "thing" } else { "gap" }}

@@ -15,3 +15,4 @@ p { margin: 0 }
 .jump .link { justify-self: start }
 .entry { display: flex; gap: 0.5rem }
 .entry input { min-width: 0; flex: 1 }
+.count { margin-inline-end: auto; color: var(--muted-foreground) }

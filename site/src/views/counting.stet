@@ -33,22 +33,9 @@ pub view Counting() {
 view Sizes() {
   live count = session.tune.sizes.size
 
-  <div class="sizes">
-    for level, size in session.tune.sizes key level {
-      (things, container) = (Treasure.at(level).plural, Treasure.at(level + 1).name)
-      <div class="rule">
-        <Stepper
-          label="{things} in a {container}"
-          amount={size}
-          least={smallest_size}
-          most={largest_size}
-          on.change={session.change((edit it) => it.sizes[level] = value)}
-        />
-        <p>"{things} make a {container}"</p>
-      </div>
-    }
-  </div>
+  // These are above the list, so that they stay under the pointer as it grows and shrinks.
   <div class="row">
+    <p class="count">"{@count + 1} piles"</p>
     <button
       class="small"
       disabled={@count == max_sizes}
@@ -63,6 +50,21 @@ view Sizes() {
     >
       "Remove a pile"
     </button>
+  </div>
+  <div class="sizes">
+    for level, size in session.tune.sizes key level {
+      (things, container) = (Treasure.at(level).plural, Treasure.at(level + 1).name)
+      <div class="rule">
+        <Stepper
+          label="{things} in a {container}"
+          amount={size}
+          least={smallest_size}
+          most={largest_size}
+          on.change={session.change((edit it) => it.sizes[level] = value)}
+        />
+        <p>"{things} make a {container}"</p>
+      </div>
+    }
   </div>
 }
 

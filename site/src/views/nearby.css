@@ -5,7 +5,8 @@
 
 .trial {
   display: grid;
-  grid-template: "title mark" auto "line line" 2.6rem "facts facts" auto / 1fr auto;
+  grid-template: "title mark" 1fr "line line" 2.6rem "facts facts" auto / 1fr auto;
+  align-items: start;
   gap: 0.3rem 0.75rem;
   width: 100%;
   padding: 0.6rem 0.75rem;
@@ -21,6 +22,7 @@
 .title { grid-area: title; display: flex; align-items: center; gap: 0.4rem; font-size: 0.85rem; font-weight: 600 }
 .title :global(svg) { flex: none; color: var(--gold) }
 .mark { grid-area: mark; color: var(--gold); font-size: 1.2rem; line-height: 1.2 }
+.no-better .mark { color: var(--muted-foreground) }
 .trial small { grid-area: facts; color: var(--muted-foreground); font-size: 0.78rem }
 .trial > svg { grid-area: line; width: 100%; height: 100%; fill: none; stroke: var(--melody) }
 .trial > .harmony { stroke: var(--harmony) }
@@ -28,10 +30,10 @@
 polyline { stroke-width: 1.5; stroke-linejoin: round; vector-effect: non-scaling-stroke }
 
 h3 { margin: 0.25rem 0 0; color: var(--muted-foreground); font: 400 0.85rem var(--font-sans); letter-spacing: 0 }
-.chart { display: flex; gap: 3px; padding: 2px; overflow-x: auto }
-.chart button { flex: 1 0 1.8rem; display: grid; align-content: end; justify-content: stretch; gap: 2px; height: 6.4rem; color: var(--muted-foreground); font-size: 0.7rem; text-align: center }
+.chart { display: grid; grid-template-columns: repeat(auto-fit, minmax(1.5rem, 1fr)); gap: 0.5rem 3px }
+.chart button { min-width: 0; display: grid; align-content: end; justify-content: stretch; gap: 2px; height: 6.4rem; color: var(--muted-foreground); font-size: 0.7rem; text-align: center }
 .bar { height: calc(2px + var(--score) * 0.04rem); border-radius: 3px 3px 0 0; background: #6b5690 }
-.tick { color: var(--foreground); font-size: 0.75rem; font-weight: 600 }
+.tick { color: var(--foreground); font-size: 0.68rem; font-weight: 600 }
 .chart button:hover .bar { background: #a99bff }
 .chart [aria-current="true"] .bar { background: var(--gold) }
 .chart [aria-current="true"] .tick { color: var(--gold) }

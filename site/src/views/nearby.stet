@@ -53,7 +53,7 @@ view Method(survey: Survey) {
   tune = survey.current.tune
 
   if lead_part(tune) is some(part) {
-    start = if tune.start.is_zero() { "an empty hoard" } else { "the count that you jumped to" }
+    start = if tune.start.is_zero() { "an empty hoard" } else { "your starting count" }
     <p id="method">
       "The dragon tried {survey.tried} settings near yours, and heard {phrase_beats} beats of each one's {part.name}, from {start}. Repeated figures raise a score, and large leaps lower it."
     </p>
@@ -75,7 +75,11 @@ view Picks(survey: Survey, part: Part) {
   <ol class="picks">
     for rank, pick in survey.picks key rank {
       <li>
-        <button class="plain trial" on.click={play(pick)}>
+        <button
+          class="plain trial"
+          class.no-better={pick.rating.score <= survey.current.rating.score}
+          on.click={play(pick)}
+        >
           <span class="title">
             <Icon name={icons.play}/>{difference(pick.tune, survey.current.tune)}
           </span>

@@ -46,7 +46,7 @@ test "that's so after a jump too, in another scale, with a voice that holds its 
   tab.click("Melody")
   tab.click("Harmony")
   wait(100ms)
-  expect tab.has_text(css("#method"), "each one's harmony, from the count that you jumped to")
+  expect tab.has_text(css("#method"), "each one's harmony, from your starting count")
   expect_card_to_be_true(tab, 2, :harmony)
 }
 

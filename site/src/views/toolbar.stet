@@ -2,29 +2,26 @@
 import icons { Icon }
 import ../recording
 import ../session
+import ./icon_button { IconButton }
 import ./help
 import ../address
 
 pub view Toolbar() {
   <div class="row toolbar">
-    <button
-      class="ghost icon"
-      aria-label="Undo"
-      title="Undo"
+    <IconButton
+      class="ghost"
+      label="Undo"
+      icon={icons.undo_2}
       disabled={not session.history.can_undo()}
       on.click={session.undo()}
-    >
-      <Icon name={icons.undo_2}/>
-    </button>
-    <button
-      class="ghost icon"
-      aria-label="Redo"
-      title="Redo"
+    />
+    <IconButton
+      class="ghost"
+      label="Redo"
+      icon={icons.redo_2}
       disabled={not session.history.can_redo()}
       on.click={session.redo()}
-    >
-      <Icon name={icons.redo_2}/>
-    </button>
+    />
     <button class="ghost" on.click={address.copy_link()}>
       <Icon name={icons.link}/>"Copy link"
     </button>

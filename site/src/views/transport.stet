@@ -2,6 +2,7 @@
 import icons { Icon }
 import ../tune { fastest_tempo, slowest_tempo }
 import ../session
+import ./icon_button { IconButton }
 
 pub view Transport() {
   <div class="transport">
@@ -12,31 +13,18 @@ pub view Transport() {
         <Icon name={icons.play}/>"Play"
       }
     </button>
-    <button
-      class="icon"
-      aria-label="Back to the start"
-      title="Back to the start"
-      on.click={session.rewind()}
-    >
-      <Icon name={icons.skip_back}/>
-    </button>
-    <button
-      class="icon"
-      aria-label="Take a handful back"
-      title="Take a handful back"
+    <IconButton label="Back to the start" icon={icons.skip_back} on.click={session.rewind()}/>
+    <IconButton
+      label="Take a handful back"
+      icon={icons.chevron_left}
       disabled={not session.playhead.can_step_back()}
       on.click={session.step_back()}
-    >
-      <Icon name={icons.chevron_left}/>
-    </button>
-    <button
-      class="icon"
-      aria-label="Add one handful"
-      title="Add one handful"
+    />
+    <IconButton
+      label="Add one handful"
+      icon={icons.chevron_right}
       on.click={session.step_forward()}
-    >
-      <Icon name={icons.chevron_right}/>
-    </button>
+    />
     <label class="tempo">
       <input
         type="range"
