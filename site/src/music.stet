@@ -20,6 +20,18 @@ pub fn beat_of(tune: Tune, tally: Tally) -> Beat {
       == if tune.has_drums and tally.carries.get(Int(drum)) == true { 1 } else { 0 }
   }
 
+  // A voice sings if it's on, at the step that its piles add up to.
+  claim every part: Part {
+    result.notes.any(note => note.part == part) == tune.voice(part).is_on
+  }
+
+  claim every note in result.notes {
+    note.step == folded(
+      digit_sum(tune.voice(note.part), tally.piles),
+      tune.scale.semitones.size * note.part.octaves,
+    )
+  }
+
   parts = Part.all.filter(part => tune.voice(part).is_on)
   Beat {
     notes: parts.map(part => note_of(tune, part, tally)),
@@ -62,11 +74,17 @@ spec fn digit_sum(voice: Voice, piles: Piles) -> Int {
     + if voice.follows[piles.digits.size] { piles.top.value() } else { 0 }
 }
 
+spec fn folded(sum: Int, highest: Int) -> Int {
+  require highest > 0
+
+  highest - (sum % (2 * highest) - highest).abs()
+}
+
 // A voice climbs one step of the scale for each thing in its piles. At the top of its range it
 // turns and comes down, since wrapping round to the bottom would put a leap in every tune.
 fn step_of(voice: Voice, piles: Piles, highest: Int) -> Int {
   require 0 < highest <= 100
-  claim result == highest - (digit_sum(voice, piles) % (2 * highest) - highest).abs()
+  claim result == folded(digit_sum(voice, piles), highest)
 
   round_trip = 2 * highest
   var sum = if voice.follows[piles.digits.size] { divide(piles.top, round_trip).1 } else { 0 }
