@@ -132,6 +132,7 @@ proof fn digits_are_unique(sizes: [PileSize], a: [Int], a_top: Int, b: [Int], b_
     == worth(sizes, b) + b_top * unit(sizes, a.size)
   claim a == b and a_top == b_top
 
+  // Both lower parts are under one unit, which leaves the tops no room to differ.
   worth_is_under_a_unit(sizes, a)
   worth_is_under_a_unit(sizes, b)
   prove a_top == b_top

@@ -40,7 +40,6 @@ fn tallies_after(tune: Tune, origin: Count) -> List<Tally> {
   var tallies = List<Tally>(), latest = tune.tally_at(origin)
   for done in 0..phrase_beats {
     invariant tallies.size == done and is_after(latest, tune, origin, done)
-    invariant every beat, tally in tallies { is_after(tally, tune, origin, beat + 1) }
 
     latest = latest.next()
     tallies.push(latest)

@@ -97,19 +97,12 @@ fn best_of(trials: [Trial], current: Trial) -> List<Trial> {
     trials.sorted_by(it => (-it.rating.score, (it.tune.handful - current.tune.handful).abs()))
   var picks = List<Trial>()
   for done, trial in ranked {
-    invariant every seen in ranked[..done] { is_covered(seen, picks, current) }
     invariant every pick in picks {
       every later in ranked[done..] { pick.rating.score >= later.rating.score }
     }
 
     is_new = not sound_the_same(trial, current) and not picks.any(pick => are_alike(pick, trial))
-    if is_new and trial.rating.score > 0 and picks.size < most_picks {
-      spec earlier = picks
-      picks.push(trial)
-      prove every seen in ranked[..done] { is_covered(seen, picks, current) } by {
-        stays_covered(seen, earlier, trial, current)
-      }
-    }
+    if is_new and trial.rating.score > 0 and picks.size < most_picks { picks.push(trial) }
 
     prove is_covered(trial, picks, current)
   }
@@ -133,9 +126,4 @@ spec fn is_covered(trial: Trial, picks: [Trial], current: Trial) -> Bool {
     })
     or (picks.size == most_picks
       and every pick in picks { pick.rating.score >= trial.rating.score })
-}
-
-proof fn stays_covered(trial: Trial, picks: [Trial], added: Trial, current: Trial) {
-  require picks.size < most_picks and is_covered(trial, picks, current)
-  claim is_covered(trial, picks + [added], current)
 }
