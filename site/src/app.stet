@@ -1,4 +1,5 @@
 import widgets/toasts
+import widgets/tooltips
 import ./views/voices { Voices }
 import ./speaker { BrowserSpeaker, Speaker }
 import ./views/cave { Cave }
@@ -33,6 +34,7 @@ view Page() {
       <Voices/>
     </div>
     <help.Help/>
+    <tooltips.Tooltips/>
     <toasts.ToastList/>
   </main>
 }

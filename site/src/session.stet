@@ -1,11 +1,10 @@
 // The tune that's open, and where the dragon has got to in it.
 import extra/undo { History }
 import ./music { Beat }
-import ./piles { Count, Sizes }
+import ./piles { Count }
 import ./playhead { BeatsPlayed, Playhead, phrase_after }
 import ./songbook { songs }
 import ./speaker { Speaker }
-import ./tally { Handful }
 import ./tune { Tempo, Tune }
 
 // After a longer stall than this, as when a laptop sleeps, the dragon doesn't hurry to catch up.

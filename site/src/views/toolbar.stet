@@ -27,7 +27,7 @@ pub view Toolbar() {
     </button>
     <button
       class="ghost"
-      title="Save the phrase on the score as a WAV file"
+      data-tip="Save the phrase on the score as a WAV file"
       aria-busy={recording.save_phrase.running}
       on.click={recording.save_phrase()}
     >

@@ -1,4 +1,4 @@
-import test_tabs
+import test_tabs { role, wait }
 import ../helpers { FakeSpeaker, add_handfuls, open_sevens, text_of }
 import ../speaker { Speaker }
 
@@ -23,4 +23,11 @@ test "a slide of the tempo is one step" {
   for tempo in ["330", "340", "350"] { tab.type("Tempo", tempo) }
   tab.click("Undo")
   expect tab.value("Tempo") == "320" and tab.value("Number of coins in a handful") == "8"
+}
+
+test "a button with only an icon has a tooltip" {
+  tab = open_sevens()
+  tab.hover("Add one handful")
+  wait(1s)
+  expect tab.texts(role(:tooltip)) == ["Add one handful"]
 }
