@@ -28,6 +28,7 @@ test "the drums that light up are those of the piles that carried" {
 
   // 21 + 7 has 1 + 3 coins, then 2 + 1 + 1 stacks, then 1 + 0 + 1 bags.
   expect tab.texts(css(".struck small")) == ["conga", "bongo", "shaker"]
+  expect tab.texts(css(".drum:has(.carry) small")) == ["conga", "bongo", "shaker"]
   add_handfuls(tab, 1)
   expect tab.count(css(".struck, .carry")) == 0
 }

@@ -56,6 +56,15 @@ test "the melody sounds at the pitches of its notes" {
   }
 }
 
+test "a note that's held over from before the jump is still heard" {
+  set_time_limit(2m)
+  samples = record("16.1.33.c.major.300.quiet.on-hold-1.{silent_voice}.{silent_voice}")
+  expect strength_at(onset(samples, 1), hertz_of(64)) > 100.0
+
+  // It isn't struck again, so it has gone once its echo has.
+  expect peak(onset(samples, 12)) < peak(onset(samples, 1)) / 20.0
+}
+
 test "a drum sounds on the beats that carry, and on no others" {
   set_time_limit(2m)
   samples = record("5.2.0.c.major.300.drums.{silent_voice}.{silent_voice}.{silent_voice}")

@@ -57,6 +57,8 @@ test "an enormous hoard is counted to the last coin, and can be emptied" {
   // A vault is 192 coins, and 10^30 leaves 64 over.
   expect text_of(tab, "#speech")
     == "5,208,333,333,333,333,333,333,333,333 vaults, 2 chests, 1 bag, 2 stacks and 3 coins!"
+  expect text_of(tab, ".amount b") == "…3333 | 0 | 2 | 1 | 2 | 3"
+  expect text_of(tab, ".total p") == "coins in the hoard (31 digits)"
   tab.click("Back to the start")
   expect text_of(tab, "#total") == "1,000,000,000,000,000,000,000,000,000,000"
   tab.click("Empty the hoard")

@@ -61,6 +61,7 @@ test "a card names the settings that it chooses, and leaves the tempo alone" {
 test "a bar has the score that its handful gets once it's chosen" {
   tab = surveyed_tab()
   expect text_of(tab, ".chart [aria-current=true] :is(.height, .tick)") == "25 | 7"
+  expect (tab.attribute(css(".chart [aria-current=true] .bar"), "style") else "").contains("25")
   tab.click("Handful of 12, score 72")
   wait(100ms)
   expect text_of(tab, ".yours .mark") == "Score 72" and text_of(tab, "#total") == "12"

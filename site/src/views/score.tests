@@ -57,5 +57,7 @@ test "a click on the score picks the beat that's under it" {
     tab.pointer_down()
     tab.pointer_up()
     expect text_of(tab, "#total") == "{7 * beat}"
+    playhead = tab.bounding_box(css(".playhead"))
+    expect (playhead.x - lane.x - lane.width * F64(beat) / 65.0).abs() < 1.0
   }
 }
