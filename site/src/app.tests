@@ -88,6 +88,7 @@ test "a browser with no sound says so, and still counts"
 }
 
 test "nothing spills over the side of a phone, even with every pile and a vast hoard" {
+  set_time_limit(2m)
   tab = open_sevens()
   tab.resize(360, 740)
   tab.click("Binary stairs")

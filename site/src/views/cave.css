@@ -63,7 +63,7 @@ p { margin: 0 }
 
 .piles { grid-area: piles; display: flex; justify-content: center; margin: 0; padding: 0; list-style: none }
 .pile { flex: 0 1 6rem; min-width: 0; margin: 0; display: grid; grid-template: 8.5rem 2.9rem 4rem / 100%; text-align: center }
-.shelf { width: 100%; height: 100%; padding-inline: 2px }
+.shelf { width: 100%; height: 100%; padding-inline: 8% }
 .gap { opacity: 0.15 }
 
 .amount { padding-top: 0.25rem; line-height: 1.1 }

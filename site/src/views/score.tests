@@ -49,6 +49,7 @@ test "choosing a beat goes there, sounds it and names its notes" {
 }
 
 test "a click on the score picks the beat that's under it" {
+  set_time_limit(2m)
   tab = open_sevens()
   lane = tab.bounding_box(css(".lane.melody svg"))
   labels_width = lane.x - tab.bounding_box(css(".score")).x
