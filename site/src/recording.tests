@@ -56,6 +56,26 @@ test "the melody sounds at the pitches of its notes" {
   }
 }
 
+// Returns the strongest pitch from C1 to C8, so that a note in the wrong octave is found out.
+fn loudest_pitch(samples: [F64]) -> Int? {
+  pitches = List.filled_by(85, above => 24 + above)
+  pitches.map(pitch => (strength_at(samples, hertz_of(pitch)), pitch)).max_by(it => it.0)?.1
+}
+
+test "each voice sounds in its own octave, in the tune's key" {
+  set_time_limit(2m)
+  (on, off) = ("on-each-0", silent_voice)
+
+  // These are the steps 2, 4 and 6 of D major, which are F♯, A and C♯.
+  (voices, pitches) = each(
+    ("{on}.{off}.{off}", [66, 69, 73]),
+    ("{off}.{on}.{off}", [54, 57, 61]),
+    ("{off}.{off}.{on}", [42, 45, 49]),
+  )
+  samples = record("16.2.0.d.major.300.quiet.{voices}")
+  for i, pitch in pitches { expect loudest_pitch(onset(samples, i + 1)) == pitch }
+}
+
 test "a note that's held over from before the jump is still heard" {
   set_time_limit(2m)
   samples = record("16.1.33.c.major.300.quiet.on-hold-1.{silent_voice}.{silent_voice}")
@@ -70,6 +90,22 @@ test "a drum sounds on the beats that carry, and on no others" {
   samples = record("5.2.0.c.major.300.drums.{silent_voice}.{silent_voice}.{silent_voice}")
   struck = List.filled_by(10, i => i + 1).filter(beat => peak(onset(samples, beat)) > 0.02)
   expect struck == [3, 5, 8, 10]
+}
+
+test "a carry sounds its own pile's drum" {
+  set_time_limit(2m)
+  level = each(0..8)
+
+  // The handful is one thing at this level, so on the second beat that pile alone carries.
+  silence = "{silent_voice}.{silent_voice}.{silent_voice}"
+  samples = record("2-2-2-2-2-2-2-2.{1 << level}.0.c.major.300.drums.{silence}")
+
+  // A skin's pitch drops to its own in the first 25 ms. The shaker hisses three octaves above its
+  // pitch.
+  settled = onset(samples, 2)[sample_rate / 40..]
+  hertz = [7200.0, 370.0, 220.0, 140.0, 92.0, 70.0, 56.0, 46.0]
+  strengths = hertz.map(it => strength_at(settled, it))
+  expect strengths.count(strength => strength * 2.0 >= strengths[level]) == 1
 }
 
 test "every voice and all eight drums at top speed are loud, but don't clip" {
