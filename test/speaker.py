@@ -1,0 +1,163 @@
+#!/usr/bin/env python3
+"""Works the built page in Chromium, and checks each sound that its real speaker starts.
+
+A page test can't do this, since it only sees what a fake speaker is given. What's expected here is
+worked out from the total by plain division.
+"""
+import http.server
+import json
+import math
+import os
+import queue
+import shutil
+import subprocess
+import tempfile
+import threading
+import unittest
+from pathlib import Path
+
+SITE = Path(os.environ["SITE"])
+LISTENER = Path(__file__).parent / "speaker" / "listener.js"
+CHROMIUM = (os.environ.get("CHROME") or os.environ.get("CHROME_PATH")
+            or next(filter(None, map(shutil.which, ["chromium", "chrome", "google-chrome"]))))
+
+# An instrument is known by the length of its sound, in milliseconds. A voice has the pitch that
+# it's made at, and the pitch of each of its steps in D major pentatonic.
+DRUMS = {50: "shaker", 110: "bongo", 180: "conga", 280: "tom",
+         380: "kick", 650: "taiko", 1100: "thunder", 2600: "gong"}
+VOICES = {1600: ("melody", 72), 3000: ("harmony", 60), 4000: ("bass", 42)}
+PITCHES = {
+    "melody": [62, 64, 66, 69, 71, 74, 76, 78, 81, 83, 86],
+    "harmony": [50, 52, 54, 57, 59, 62, 64, 66, 69, 71, 74],
+    "bass": [38, 40, 42, 45, 47, 50],
+}
+
+# There are eight piles of two, and each voice follows those from this level up. Only the bass holds
+# its notes.
+HANDFUL = 37
+LOWEST_PILE = {"melody": 0, "harmony": 3, "bass": 7}
+LINK = (f"2-2-2-2-2-2-2-2.{HANDFUL}.0.d.major_pentatonic.600.drums"
+        ".on-each-012345678.on-each-345678.on-hold-78")
+
+
+def pitch_at(total, voice):
+    piles = [total // 2**level % 2 for level in range(8)] + [total // 2**8]
+    up_and_down = PITCHES[voice] + PITCHES[voice][-2:0:-1]
+    return up_and_down[sum(piles[LOWEST_PILE[voice]:]) % len(up_and_down)]
+
+
+def expected_at(total, is_first=False):
+    """The sounds that start as the hoard reaches this total."""
+    before = total - HANDFUL
+    sounds = [drum for level, drum in enumerate(DRUMS.values())
+              if total % 2**(level + 1) < before % 2**(level + 1)]
+    for voice in PITCHES:
+        is_held = voice == "bass" and pitch_at(total, voice) == pitch_at(before, voice)
+        if is_first or not is_held:
+            sounds.append(f"{voice} {pitch_at(total, voice)}")
+    return sorted(sounds)
+
+
+def expected_run(start, beats):
+    return [expected_at(start + beat * HANDFUL, is_first=beat == 1) for beat in range(1, beats + 1)]
+
+
+def name_of(sound):
+    length = round(sound["seconds"] * 1000)
+    if length in DRUMS and sound["speed"] == 1:
+        return DRUMS[length]
+    voice, made_at = VOICES[length]
+    return f"{voice} {round(made_at + 12 * math.log2(sound['speed']), 2):g}"
+
+
+def times_of(sounds):
+    return list(dict.fromkeys(sound["start"] for sound in sounds))
+
+
+def beats_of(sounds):
+    return [sorted(name_of(sound) for sound in sounds if sound["start"] == time)
+            for time in times_of(sounds)]
+
+
+def listen(*steps):
+    """Takes the steps that listener.js describes, and returns the sounds that they led to."""
+    reports = queue.Queue()
+
+    class Handler(http.server.SimpleHTTPRequestHandler):
+        def __init__(self, *arguments):
+            super().__init__(*arguments, directory=SITE)
+
+        def do_GET(self):
+            if self.path == "/listener.js":
+                self.reply("text/javascript", f"const steps = {json.dumps(steps)}\n"
+                           + LISTENER.read_text("utf-8"))
+            elif self.path.startswith("/?"):
+                page = (SITE / "index.html").read_text("utf-8")
+                self.reply("text/html", page.replace(
+                    "<title>", '<script src="/listener.js"></script><title>', 1))
+            else:
+                super().do_GET()
+
+        def do_POST(self):
+            reports.put(json.loads(self.rfile.read(int(self.headers["Content-Length"]))))
+
+        def reply(self, kind, text):
+            self.send_response(200)
+            self.send_header("Content-Type", f"{kind}; charset=utf-8")
+            self.end_headers()
+            self.wfile.write(text.encode())
+
+        def log_message(self, *_):
+            pass
+
+    with http.server.ThreadingHTTPServer(("127.0.0.1", 0), Handler) as server, \
+            tempfile.TemporaryDirectory(ignore_cleanup_errors=True) as profile:
+        threading.Thread(target=server.serve_forever, daemon=True).start()
+        # Chromium's sandbox can't start as root, and it loads nothing but this site.
+        browser = subprocess.Popen(
+            [CHROMIUM, "--headless", "--no-sandbox", "--disable-background-networking",
+             f"--user-data-dir={profile}", f"http://127.0.0.1:{server.server_port}/?tune={LINK}"],
+            stderr=subprocess.DEVNULL)
+        try:
+            report = reports.get(timeout=120)
+        finally:
+            browser.terminate()
+            browser.wait()
+            server.shutdown()
+
+    assert "error" not in report, report["error"]
+    assert all(sound["is_audible"] for sound in report["sounds"]), "a sound couldn't be heard"
+    return report["sounds"]
+
+
+class RealSpeaker(unittest.TestCase):
+    @classmethod
+    def setUpClass(cls):
+        cls.played = listen(["click", "Play"], ["wait", 6950], ["click", "Pause"], ["wait", 1000])
+
+    def test_play_starts_each_note_and_each_carrys_drum_once(self):
+        self.assertEqual(beats_of(self.played), expected_run(0, 70))
+        self.assertLessEqual(set(DRUMS.values()), set(map(name_of, self.played)))
+
+    def test_the_beats_are_evenly_spaced_and_sent_just_ahead(self):
+        times = times_of(self.played)
+        for earlier, later in zip(times, times[1:]):
+            self.assertAlmostEqual(later - earlier, 0.1)
+        for sound in self.played:
+            self.assertTrue(0 < sound["start"] - sound["sent"] < 0.15, sound)
+
+    def test_a_note_rings_until_its_voices_next_one_or_the_pause(self):
+        pause = times_of(self.played)[-1] + 0.1
+        for voice in PITCHES:
+            notes = [sound for sound in self.played if name_of(sound).startswith(voice)]
+            for note, end in zip(notes, times_of(notes)[1:] + [pause], strict=True):
+                self.assertAlmostEqual(note["damped"], end)
+
+    def test_a_jump_and_the_steps_after_it_sound_their_counts(self):
+        count = 10**100 + 30
+        step = [["wait", 300], ["click", "Add one handful"]]
+        sounds = listen(["type", "#jump", str(count)], ["click", "Jump"], *step * 5)
+        self.assertEqual(beats_of(sounds), expected_run(count - HANDFUL, 6))
+
+
+unittest.main()
