@@ -159,5 +159,17 @@ class RealSpeaker(unittest.TestCase):
         sounds = listen(["type", "#jump", str(count)], ["click", "Jump"], *step * 5)
         self.assertEqual(beats_of(sounds), expected_run(count - HANDFUL, 6))
 
+    def test_a_jump_a_recommendation_and_play_all_begin_a_held_note_afresh(self):
+        # The bass has one note from 128 to 255, and it's long gone by the end of each wait.
+        silence, bar = ["wait", 10_000], ["choose", ".chart [aria-current=true]"]
+        sounds = listen(
+            ["type", "#jump", "170"], ["click", "Jump"], silence,
+            ["click", "Jump"], silence,
+            ["click", "Play"], ["click", "Pause"], silence,
+            ["click", "Jump"], silence,
+            bar, ["wait", 50], bar, ["wait", 75])
+        jump, first_beat = expected_at(170, is_first=True), expected_at(207, is_first=True)
+        self.assertEqual(beats_of(sounds), [jump, jump, first_beat, jump, first_beat, first_beat])
+
 
 unittest.main()

@@ -10,6 +10,8 @@ pub FakeSpeaker is Speaker {
   fn wake(self) -> Bool { @works }
 
   fn play(self, _beat: Beat, _gap: Duration?) {}
+
+  fn begin_afresh(self) {}
 }
 
 // Adds 7 coins on each beat, into piles of 4, 3, 2, 4 and 2, in C major pentatonic. The melody

@@ -43,6 +43,7 @@ task keep_time {
 
 pub fn play() {
   @can_make_sound = Speaker.wake()
+  Speaker.begin_afresh()
   @is_playing = true
 }
 
@@ -104,6 +105,7 @@ pub fn play_from_start(chosen: Tune) {
 // The tune then starts from this count.
 pub fn jump_to(count: Count) {
   restart_with(Tune { ..@tune, start: count })
+  Speaker.begin_afresh()
   sound_this_beat()
 }
 

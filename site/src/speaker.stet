@@ -16,6 +16,9 @@ pub port Speaker {
 
   // Plays a beat `gap` after the last one, or as soon as it can if there's no gap to keep.
   play(beat: Beat, gap: Duration?)
+
+  // The next beat will sound all of its notes. One that it would have held may have faded long ago.
+  begin_afresh()
 }
 
 pub data BrowserSpeaker {}
@@ -28,6 +31,8 @@ pub BrowserSpeaker is Speaker {
   fn wake(self) -> Bool { open() }
 
   fn play(self, beat: Beat, gap: Duration?) { schedule(beat, gap) }
+
+  fn begin_afresh(self) { hold_nothing() }
 }
 
 fn open() -> Bool {
@@ -53,6 +58,10 @@ fn schedule(beat: Beat, gap: Duration?) {
   opened = @context else return
   @last_start = start_time(@last_start, gap, opened.current_time) else return
   if edit @synth is some(player) { player.play(beat, @last_start) }
+}
+
+fn hold_nothing() {
+  if edit @synth is some(player) { player.begin_afresh() }
 }
 
 // The audio clock drifts from the page's, and may be slow to start, so beats that are getting ahead

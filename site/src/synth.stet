@@ -20,7 +20,7 @@ fn damping_seconds(part: Part) -> F64 {
   if part == :bass { 0.025 } else { 0.11 }
 }
 
-data Ringing { pitch: Int, damper: GainNode }
+data Ringing { pitch: Int, damper: GainNode, can_hold: Bool = true }
 
 pub type Synth {
   context: BaseAudioContext,
@@ -52,9 +52,14 @@ pub fn Synth.play(edit self, beat: Beat, time: F64) {
   for drum in beat.strikes { @start(@drums[drum], time, @output) }
 }
 
+pub fn Synth.begin_afresh(edit self) {
+  for _, edit note in @ringing { note.can_hold = false }
+}
+
 // After a pause or a jump, a note that should be held isn't ringing yet, and has to be started.
 fn Synth.is_holding(self, note: Note) -> Bool {
-  not note.is_struck and @ringing.get(note.part)?.pitch == note.pitch
+  ringing = @ringing.get(note.part) else return false
+  not note.is_struck and ringing.can_hold and ringing.pitch == note.pitch
 }
 
 fn Synth.pluck(edit self, note: Note, time: F64) {

@@ -76,6 +76,7 @@ const actions = {
     const buttons = [...document.querySelectorAll("button")]
     buttons.find(button => (button.ariaLabel ?? button.textContent) == label).click()
   },
+  choose: selector => document.querySelector(selector).click(),
   type(selector, text) {
     const field = document.querySelector(selector)
     field.value = text
