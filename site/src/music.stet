@@ -32,6 +32,11 @@ pub fn beat_of(tune: Tune, tally: Tally) -> Beat {
     )
   }
 
+  // It has one note, whose pitch is that step of the scale. That's struck unless it's held.
+  claim every part: Part { result.notes.count(note => note.part == part) <= 1 }
+  claim every note in result.notes { note.pitch == ladder(tune, note.part)[note.step] }
+  claim every note in result.notes { note.is_struck == not is_held_over(tune, note, tally) }
+
   parts = Part.all.filter(part => tune.voice(part).is_on)
   Beat {
     notes: parts.map(part => note_of(tune, part, tally)),
@@ -66,6 +71,22 @@ fn note_of(tune: Tune, part: Part, tally: Tally) -> Note {
     and not before.total.is_zero()
     and step_of(voice, before, highest) == step
   Note { part, step, pitch, is_struck: not is_held }
+}
+
+// All the pitches that a voice can sing, from its lowest up.
+spec fn ladder(tune: Tune, part: Part) -> [Int] {
+  tonic = part.lowest_pitch + tune.key.shift
+  range_list(0, part.octaves)
+      .flat_map(octave => tune.scale.semitones.map(above => tonic + 12 * octave + above))
+    + [tonic + 12 * part.octaves]
+}
+
+spec fn is_held_over(tune: Tune, note: Note, tally: Tally) -> Bool {
+  voice = tune.voice(note.part)
+  before = tally.before else return false
+  voice.holds
+    and before.total.value() > 0
+    and folded(digit_sum(voice, before), tune.scale.semitones.size * note.part.octaves) == note.step
 }
 
 spec fn digit_sum(voice: Voice, piles: Piles) -> Int {
