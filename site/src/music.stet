@@ -11,7 +11,15 @@ pub data Note { part: Part, step: Int, pitch: Int, is_struck: Bool }
 // All that's heard on one beat.
 pub data Beat { notes: List<Note>, strikes: List<Drum> }
 
-pub fn Beat.note_for(self, part: Part) -> Note? { @notes.first_where(note => note.part == part) }
+pub spec fn Beat.has_one_note_a_voice(self) -> Bool {
+  every part: Part { @notes.count(note => note.part == part) <= 1 }
+}
+
+pub fn Beat.note_for(self, part: Part) -> Note? {
+  claim result == @notes.filter(note => note.part == part).first()
+
+  @notes.first_where(note => note.part == part)
+}
 
 pub fn beat_of(tune: Tune, tally: Tally) -> Beat {
   // Each carry makes one strike on its own drum, and nothing else strikes one.
@@ -33,7 +41,7 @@ pub fn beat_of(tune: Tune, tally: Tally) -> Beat {
   }
 
   // It has one note, whose pitch is that step of the scale. That's struck unless it's held.
-  claim every part: Part { result.notes.count(note => note.part == part) <= 1 }
+  claim result.has_one_note_a_voice()
   claim every note in result.notes { note.pitch == ladder(tune, note.part)[note.step] }
   claim every note in result.notes { note.is_struck == not is_held_over(tune, note, tally) }
 

@@ -18,6 +18,9 @@ pub spec fn is_after(tally: Tally, tune: Tune, origin: Count, beats: Int) -> Boo
 
 // The phrase that comes after the count `origin`. The score and the survey both get theirs here.
 pub fn phrase_after(tune: Tune, origin: Count) -> List<Beat> {
+  claim result.size == phrase_beats
+  claim every beat in result { beat.has_one_note_a_voice() }
+
   tallies_after(tune, origin).map(tally => beat_of(tune, tally))
 }
 

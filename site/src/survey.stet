@@ -1,5 +1,5 @@
 // Tries the settings around a tune, and recommends the ones that sound best.
-import ./music { Note }
+import ./music { Beat, Note }
 import ./piles { PileSize }
 import ./playhead { phrase_after }
 import ./rating { Rating, rate }
@@ -32,18 +32,48 @@ pub fn Trial.new(take tune: Tune) -> Trial {
 pub fn Trial.pitches(self) -> List<Int> { @line.map(note => note.pitch) }
 
 // The voice that's judged is the highest one that's switched on.
-pub fn lead_part(tune: Tune) -> Part? { Part.all.first_where(part => tune.voice(part).is_on) }
+pub fn lead_part(tune: Tune) -> Part? {
+  claim (result is none) == every part: Part { not tune.voice(part).is_on }
+  claim if result is some(lead) {
+    tune.voice(lead).is_on and every part: Part {
+      not tune.voice(part).is_on or part.lowest_pitch <= lead.lowest_pitch
+    }
+  }
+
+  Part.all.first_where(part => tune.voice(part).is_on)
+}
 
 // The notes that the lead voice begins in the first phrase. A note that's held counts once.
 fn opening_line(tune: Tune) -> List<Note> {
+  claim if lead_part(tune) is some(lead) {
+    result == begun(sung_by(lead, phrase_after(tune, tune.start)))
+  } else {
+    result.is_empty()
+  }
+
   part = lead_part(tune) else return []
+  phrase = phrase_after(tune, tune.start)
   var line = List<Note>()
-  for beat in phrase_after(tune, tune.start) {
+  for done, beat in phrase {
+    invariant line == begun(sung_by(part, phrase[..done]))
+
     note = beat.note_for(part) else continue
+    prove beat.notes.filter(it => it.part == part) == [note]
+    prove sung_by(part, phrase[..done + 1]) == sung_by(part, phrase[..done]) + [note]
     if note.is_struck or line.is_empty() { line.push(note) }
   }
 
   line
+}
+
+spec fn sung_by(part: Part, beats: [Beat]) -> [Note] {
+  beats.flat_map(beat => beat.notes.filter(note => note.part == part))
+}
+
+// The first note is sounded even if it's held over from before.
+spec fn begun(notes: [Note]) -> [Note] {
+  first = notes.first() else return []
+  [first] + notes[1..].filter(note => note.is_struck)
 }
 
 pub data Survey {
