@@ -117,8 +117,10 @@ fn with_one_resized(tune: Tune) -> List<Tune> {
 // Picks the highest scores, and where those tie, the nearest handfuls.
 fn best_of(trials: [Trial], current: Trial) -> List<Trial> {
   claim result.size <= most_picks
-  claim every pick in result { pick.rating.score > 0 and not sound_the_same(pick, current) }
+  claim every pick in result { trials.has(pick) }
+  claim every pick in result { pick.rating.score > 0 and not have_same_notes(pick, current) }
   claim every i in 1..result.size { result[i - 1].rating.score >= result[i].rating.score }
+  claim all_differ(result)
 
   // Nothing better is passed over.
   claim every trial in trials { is_covered(trial, result, current) }
@@ -141,18 +143,36 @@ fn best_of(trials: [Trial], current: Trial) -> List<Trial> {
 }
 
 // Different settings can open with just the same notes, as when a pile is never reached.
-fn sound_the_same(a: Trial, b: Trial) -> Bool { a.pitches() == b.pitches() }
+fn sound_the_same(a: Trial, b: Trial) -> Bool {
+  claim result == have_same_notes(a, b)
+
+  a.pitches() == b.pitches()
+}
 
 // Tunes with the same handful are near relations, and would crowd out the rest.
 fn are_alike(a: Trial, b: Trial) -> Bool {
   a.tune.handful == b.tune.handful or sound_the_same(a, b)
 }
 
+spec fn have_same_notes(a: Trial, b: Trial) -> Bool {
+  a.line.map(note => note.pitch) == b.line.map(note => note.pitch)
+}
+
+spec fn share_handful_or_notes(a: Trial, b: Trial) -> Bool {
+  a.tune.handful == b.tune.handful or have_same_notes(a, b)
+}
+
+spec fn all_differ(picks: [Trial]) -> Bool {
+  every later in 0..picks.size {
+    every earlier in 0..later { not share_handful_or_notes(picks[earlier], picks[later]) }
+  }
+}
+
 spec fn is_covered(trial: Trial, picks: [Trial], current: Trial) -> Bool {
   trial.rating.score == 0
-    or sound_the_same(trial, current)
+    or have_same_notes(trial, current)
     or (any pick in picks {
-      are_alike(pick, trial) and pick.rating.score >= trial.rating.score
+      share_handful_or_notes(pick, trial) and pick.rating.score >= trial.rating.score
     })
     or (picks.size == most_picks
       and every pick in picks { pick.rating.score >= trial.rating.score })
