@@ -85,16 +85,80 @@ pub data Survey {
 }
 
 pub fn survey(tune: Tune) -> Survey {
+  claim result.current.tune == tune
+
+  // The number tried, the bars and the picks are all of the same settings.
+  spec near = tunes_near(tune)
+  claim result.tried == near.count(other => other != tune)
+  claim result.by_handful.map(bar => bar.tune) == near.filter(other => other.sizes == tune.sizes)
+  claim every pick in result.picks { is_near(pick.tune, tune) }
+
+  claim are_fit_to_show(result.picks, result.current)
+
+  // Nothing better that's nearby is passed over.
+  claim every trial: Trial {
+    if is_near(trial.tune, tune) { is_covered(trial, result.picks, result.current) }
+  }
+
   current = Trial(tune)
-  by_handful = with_handfuls(tune, handful_reach).map(nearby => Trial(nearby))
-  resized = with_one_resized(tune).flat_map(nearby => with_handfuls(nearby, resized_reach))
-  trials = by_handful + resized.map(nearby => Trial(nearby))
+  trials = tunes_near(tune).map(nearby => Trial(nearby))
+  prove trials.map(trial => trial.tune) == near
+  prove every trial: Trial {
+    if near.has(trial.tune) { trials.has(trial) }
+  }
+
+  by_handful = trials.filter(trial => trial.tune.sizes == tune.sizes)
   Survey { current, by_handful, picks: best_of(trials, current), tried: trials.size - 1 }
 }
 
+// Lists each tune that's near this one once, including itself.
+fn tunes_near(tune: Tune) -> List<Tune> {
+  claim every other: Tune { result.has(other) == is_near(other, tune) }
+  claim has_no_repeats(result)
+
+  var tunes = with_handfuls(tune, handful_reach)
+  resized = with_one_resized(tune)
+  for done, nearby in resized {
+    invariant every other: Tune {
+      tunes.has(other)
+        == (is_within(other, tune, 12)
+          or any earlier in resized[..done] { is_within(other, earlier, 2) })
+    }
+
+    invariant has_no_repeats(tunes)
+
+    prove resized.has(nearby)
+    prove nearby.sizes != tune.sizes
+    prove every earlier in resized[..done] {
+      resized.has(earlier) and earlier != nearby and earlier.sizes != nearby.sizes
+    }
+
+    more = with_handfuls(nearby, resized_reach)
+    prove every other in more { more.has(other) and other.sizes == nearby.sizes }
+    prove every other in tunes { tunes.has(other) and other.sizes != nearby.sizes }
+    tunes.append(more)
+  }
+
+  prove every other: Tune {
+    resized.has(Tune { ..tune, sizes: other.sizes }) == are_one_apart(other.sizes, tune.sizes)
+  }
+
+  tunes
+}
+
 fn with_handfuls(tune: Tune, reach: Int) -> List<Tune> {
+  require 0 <= reach <= handful_reach
+  claim every other: Tune { result.has(other) == is_within(other, tune, reach) }
+  claim every later in 0..result.size {
+    every earlier in 0..later { result[earlier].handful < result[later].handful }
+  }
+
   var tunes = List<Tune>()
-  for amount in tune.handful - reach..=tune.handful + reach {
+  for amount in tune.handful - reach..tune.handful + reach + 1 {
+    invariant every other: Tune {
+      tunes.has(other) == (is_within(other, tune, reach) and other.handful < amount)
+    }
+
     if Handful.of(amount) is some(handful) { tunes.push(Tune { ..tune, handful }) }
   }
 
@@ -102,8 +166,23 @@ fn with_handfuls(tune: Tune, reach: Int) -> List<Tune> {
 }
 
 fn with_one_resized(tune: Tune) -> List<Tune> {
+  claim every other: Tune {
+    result.has(other)
+      == (other == Tune { ..tune, sizes: other.sizes } and are_one_apart(other.sizes, tune.sizes))
+  }
+
+  claim has_no_repeats(result)
+
   var tunes = List<Tune>()
   for level, size in tune.sizes {
+    invariant has_no_repeats(tunes)
+    invariant every other: Tune {
+      tunes.has(other)
+        == (other == Tune { ..tune, sizes: other.sizes }
+          and other.sizes.size == tune.sizes.size
+          and any lower in 0..level { differ_at(other.sizes, tune.sizes, lower) })
+    }
+
     for step in [-1, 1] {
       var nearby = copy tune
       nearby.sizes[level] = PileSize.of(size + step) else continue
@@ -116,11 +195,8 @@ fn with_one_resized(tune: Tune) -> List<Tune> {
 
 // Picks the highest scores, and where those tie, the nearest handfuls.
 fn best_of(trials: [Trial], current: Trial) -> List<Trial> {
-  claim result.size <= most_picks
   claim every pick in result { trials.has(pick) }
-  claim every pick in result { pick.rating.score > 0 and not have_same_notes(pick, current) }
-  claim every i in 1..result.size { result[i - 1].rating.score >= result[i].rating.score }
-  claim all_differ(result)
+  claim are_fit_to_show(result, current)
 
   // Nothing better is passed over.
   claim every trial in trials { is_covered(trial, result, current) }
@@ -168,6 +244,13 @@ spec fn all_differ(picks: [Trial]) -> Bool {
   }
 }
 
+spec fn are_fit_to_show(picks: [Trial], current: Trial) -> Bool {
+  picks.size <= most_picks
+    and (every pick in picks { pick.rating.score > 0 and not have_same_notes(pick, current) })
+    and (every i in 1..picks.size { picks[i - 1].rating.score >= picks[i].rating.score })
+    and all_differ(picks)
+}
+
 spec fn is_covered(trial: Trial, picks: [Trial], current: Trial) -> Bool {
   trial.rating.score == 0
     or have_same_notes(trial, current)
@@ -176,4 +259,34 @@ spec fn is_covered(trial: Trial, picks: [Trial], current: Trial) -> Bool {
     })
     or (picks.size == most_picks
       and every pick in picks { pick.rating.score >= trial.rating.score })
+}
+
+// The settings that README.md says are tried. Nothing changes but the handful and the sizes.
+spec fn is_near(other: Tune, tune: Tune) -> Bool {
+  distance = (other.handful - tune.handful).abs()
+  other == Tune { ..tune, sizes: other.sizes, handful: other.handful }
+    and (other.sizes == tune.sizes and distance <= 12
+      or are_one_apart(other.sizes, tune.sizes) and distance <= 2)
+}
+
+// Whether one pile is larger or smaller by one, and the others are the same.
+spec fn are_one_apart(a: [PileSize], b: [PileSize]) -> Bool {
+  a.size == b.size and any level in 0..a.size { differ_at(a, b, level) }
+}
+
+spec fn differ_at(a: [PileSize], b: [PileSize], level: Int) -> Bool {
+  require a.size == b.size and 0 <= level < a.size
+
+  (a[level] - b[level]).abs() == 1
+    and every other in 0..a.size { other == level or a[other] == b[other] }
+}
+
+spec fn is_within(other: Tune, tune: Tune, reach: Int) -> Bool {
+  other == Tune { ..tune, handful: other.handful } and (other.handful - tune.handful).abs() <= reach
+}
+
+spec fn has_no_repeats(tunes: [Tune]) -> Bool {
+  every later in 0..tunes.size {
+    every earlier in 0..later { tunes[earlier] != tunes[later] }
+  }
 }
