@@ -36,6 +36,19 @@ pub proof fn plays_its_phrase(playhead: Playhead) {
   )
 }
 
+// The tempo and the drums make no difference to a phrase's notes.
+pub proof fn same_notes_at_any_tempo(a: Tune, b: Tune, origin: Count) {
+  require b == Tune { ..a, tempo: b.tempo, has_drums: b.has_drums }
+  claim phrase_after(a, origin).map(beat => beat.notes)
+    == phrase_after(b, origin).map(beat => beat.notes)
+
+  prove every beat in 0..phrase_beats {
+    tallies_after(a, origin)[beat] == tallies_after(b, origin)[beat]
+  } by {
+    same_count_same_tally(tallies_after(a, origin)[beat], tallies_after(b, origin)[beat])
+  }
+}
+
 fn tallies_after(tune: Tune, origin: Count) -> List<Tally> {
   claim result.size == phrase_beats
   claim every beat, tally in result { is_after(tally, tune, origin, beat + 1) }

@@ -1,7 +1,7 @@
 // Tries the settings around a tune, and recommends the ones that sound best.
 import ./music { Beat, Note }
 import ./piles { PileSize }
-import ./playhead { phrase_after }
+import ./playhead { phrase_after, same_notes_at_any_tempo }
 import ./rating { Rating, rate }
 import ./tally { Handful }
 import ./tune { Part, Tune }
@@ -30,6 +30,17 @@ pub fn Trial.new(take tune: Tune) -> Trial {
 }
 
 pub fn Trial.pitches(self) -> List<Int> { @line.map(note => note.pitch) }
+
+// The tune to play when a trial is chosen. Only the tempo and the drums are kept from the open one.
+pub fn Trial.to_play(self, open: Tune) -> Tune {
+  claim result == Tune { ..@tune, tempo: open.tempo, has_drums: open.has_drums }
+  claim phrase_after(result, result.start).map(beat => beat.notes)
+    == phrase_after(@tune, @tune.start).map(beat => beat.notes)
+
+  chosen = Tune { ..@tune, tempo: open.tempo, has_drums: open.has_drums }
+  proof same_notes_at_any_tempo(@tune, chosen, chosen.start)
+  chosen
+}
 
 // The voice that's judged is the highest one that's switched on.
 pub fn lead_part(tune: Tune) -> Part? {

@@ -22,14 +22,10 @@ task run_survey {
   @latest = await worker.run(() => survey(tune)) else survey(tune)
 }
 
-// A stale score was earned by other notes than would now be played.
+// A stale trial would take back the change that's just been made.
 fn play(trial: Trial) {
   if @is_stale { return }
-  session.play_from_start(Tune {
-    ..session.tune,
-    sizes: trial.tune.sizes,
-    handful: trial.tune.handful,
-  })
+  session.play_from_start(trial.to_play(session.tune))
 }
 
 pub view Nearby() {

@@ -58,6 +58,21 @@ test "a card names the settings that it chooses, and leaves the tempo alone" {
   expect tab.value("Number of coins in a stack") == "3" and tab.value("Tempo") == "320"
 }
 
+test "a card leaves the drums off, and they don't make its score out of date" {
+  tab = surveyed_tab()
+  tab.click("Drums")
+  expect_card_to_be_true(tab, 1, :melody)
+  expect heard().all(beat => beat.strikes.is_empty())
+}
+
+test "the chart has a bar for each handful within 12, and the number tried is given" {
+  tab = surveyed_tab()
+  expect tab.texts(css(".chart .tick")) == List.filled_by(19, i => "{i + 1}")
+
+  // Two piles can't be any smaller, so 8 other sets of piles are each tried with 5 handfuls.
+  expect tab.has_text(css("#method"), "tried {18 + 8 * 5} settings")
+}
+
 test "a bar has the score that its handful gets once it's chosen" {
   tab = surveyed_tab()
   expect text_of(tab, ".chart [aria-current=true] :is(.height, .tick)") == "25 | 7"
