@@ -153,6 +153,13 @@ class RealSpeaker(unittest.TestCase):
             for note, end in zip(notes, times_of(notes)[1:] + [pause], strict=True):
                 self.assertAlmostEqual(note["damped"], end)
 
+    def test_after_a_stall_no_beat_is_skipped_or_hurried(self):
+        sounds = listen(["click", "Play"], ["wait", 250], ["stall", 5000], ["wait", 250])
+        self.assertEqual(beats_of(sounds), expected_run(0, 6))
+        times = times_of(sounds)
+        gaps = [round(later - earlier, 6) for earlier, later in zip(times, times[1:])]
+        self.assertEqual(gaps, [0.1, 0.1, 5.05, 0.1, 0.1])
+
     def test_a_jump_and_the_steps_after_it_sound_their_counts(self):
         count = 10**100 + 30
         step = [["wait", 300], ["click", "Add one handful"]]

@@ -1,6 +1,6 @@
 // These run the real synthesizer in Chromium, and listen to what it makes.
 import math { tau }
-import test_tabs { becomes_true, open_tab }
+import test_tabs { BrowserTab, becomes_true, open_tab }
 import ./instruments { hertz_of }
 import ./wav { frame_bytes, header_bytes }
 
@@ -9,9 +9,9 @@ with test_tabs
 const silent_voice = "off-each-"
 
 // Returns the left channel, from -1 to 1.
-fn record(link: Str) -> List<F64> {
-  tab = open_tab("/?tune={link}")
+fn record(link: Str) -> List<F64> { save_sound(open_tab("/?tune={link}")) }
 
+fn save_sound(tab: BrowserTab) -> List<F64> {
   // The simulated browser has no sound. Asking about layout moves the test to Chromium.
   _ = tab.bounding_box("Save sound")
   tab.click("Save sound")
@@ -74,6 +74,17 @@ test "each voice sounds in its own octave, in the tune's key" {
   )
   samples = record("16.2.0.d.major.300.quiet.{voices}")
   for i, pitch in pitches { expect loudest_pitch(onset(samples, i + 1)) == pitch }
+}
+
+test "the sound that's saved is all of the phrase on the score, and not the tune's first" {
+  set_time_limit(2m)
+  tab = open_tab("/?tune=5.1.0.c.major.300.quiet.on-each-0.{silent_voice}.{silent_voice}")
+  tab.type("Beat of this phrase", "64")
+  tab.click("Add one handful")
+  samples = save_sound(tab)
+
+  // It runs from 65, which has no loose coins, to 128, which has 3.
+  expect loudest_pitch(onset(samples, 1)) == 60 and loudest_pitch(onset(samples, 64)) == 65
 }
 
 test "a note that's held over from before the jump is still heard" {

@@ -36,3 +36,12 @@ test "the header gives the sizes, and a sample that's too loud is clipped" {
   expect file.le32(4) == 44 and file.le32(40) == 8
   expect file[header_bytes..] == [0, 0, 0x01, 0x80, 0xff, 0x7f, 0, 0x40]
 }
+
+test "a player is told that it's 16-bit stereo, at 44,100 frames a second" {
+  file = encode([], [])
+  expect file[..4] == "RIFF".bytes
+    and file[8..16] == "WAVEfmt ".bytes
+    and file[36..40] == "data".bytes
+  expect [16, 24, 28].map(at => file.le32(at) else 0) == [16, 44_100, 176_400]
+  expect [20, 22, 32, 34].map(at => file.le16(at) else 0) == [1, 2, 4, 16]
+}

@@ -4,7 +4,7 @@ const sounds = []
 const outputs = new Map()
 const dampings = new Map()
 
-// The page's clock only moves in `wait`, so a slow machine hears the same rhythm.
+// The page's clock only moves when a step says, so a slow machine hears the same rhythm.
 const timers = new Map()
 let now = 0
 let last_timer = 0
@@ -22,7 +22,7 @@ async function wait(milliseconds) {
     const [id, timer] = [...timers].sort((a, b) => a[1].due - b[1].due)[0] ?? []
     if (!timer || timer.due > end) break
     timers.delete(id)
-    now = timer.due
+    now = Math.max(now, timer.due)
     timer.ring()
   }
   now = end
@@ -72,6 +72,7 @@ function describe({ source, start, sent }) {
 
 const actions = {
   wait,
+  stall(milliseconds) { now += milliseconds },
   click(label) {
     const buttons = [...document.querySelectorAll("button")]
     buttons.find(button => (button.ariaLabel ?? button.textContent) == label).click()
