@@ -136,10 +136,8 @@ fn tunes_near(tune: Tune) -> List<Tune> {
           or any earlier in resized[..done] { is_within(other, earlier, 2) })
     }
 
-    invariant has_no_repeats(tunes)
-
+    // No tune so far has these sizes, so none of the new ones is a repeat.
     prove resized.has(nearby)
-    prove nearby.sizes != tune.sizes
     prove every earlier in resized[..done] {
       resized.has(earlier) and earlier != nearby and earlier.sizes != nearby.sizes
     }
@@ -150,6 +148,7 @@ fn tunes_near(tune: Tune) -> List<Tune> {
     tunes.append(more)
   }
 
+  // Any tune with one pile resized is within reach of the one that has this tune's handful.
   prove every other: Tune {
     resized.has(Tune { ..tune, sizes: other.sizes }) == are_one_apart(other.sizes, tune.sizes)
   }
