@@ -21,25 +21,49 @@ It's written in Stet, whose pages are experimental. It has only been tried in Ch
 - **A carry is that of a sum on paper.** The handful is sorted into piles before it's added, so a pile carries at most once on a beat. With stacks of 4, a handful of 9 is two ready-made stacks and a coin, and only that coin can set off the first drum.
 - **A count is a number of coins,** and needn't be a whole number of handfuls. Its drums are the carries of the handful that would have reached it.
 - **A voice turns back at the top of its range,** and doesn't wrap round.
+- **A held note** is sounded afresh after a jump, when Play is pressed, and at the start of a song or a recommendation, since it may have faded.
 - **The survey** tries the handfuls within 12 of yours, and each pile one larger or smaller with the handfuls within 2. It judges the first 64 beats of the highest voice that's on.
 - **A score** is the share of five-note figures whose shape has been heard before, times the share of moves that are no wider than a fourth. A line with fewer than four different notes scores 0. No two recommendations have the same handful or the same notes, and those that don't beat your tune have a gray score.
 
 ## The rules that it keeps
 
-| Rule | Proved | Only tested |
-|-|-|-|
-| The piles always represent the exact total. | Any hoard's piles are worth exactly its total, and no pile is left full. A beat adds exactly one handful. Changing a setting other than the starting count keeps every coin. | Reading a typed count, and writing and drawing the piles. |
-| Each carry makes one strike on its own drum. | A pile carries just when it and those below it overflow. While the drums are on, a beat has one strike for each carry, on that pile's drum, and no others. A higher pile's drum is set deeper and longer. | That each beat goes to the speaker once and in time, and the sound that comes out. |
-| Jumping to a count gives the same notes as counting there. | For the same settings, a beat's notes and strikes depend only on the total, however it was reached. A voice sings if it's on, at the step of the scale that its piles add up to, and stays in its range. | Turning a step into a pitch, when a note is held, and the controls. |
-| Recommendations are scored on the notes they'd play. | A rating is always that of the line taken from its own tune's first phrase, and the playhead plays just the beats of its phrase. The picks are in order, and nothing better that was tried is passed over, except for sounding like your tune or being like a pick that's at least as good. The formula for a score never punishes more repetition or fewer leaps. | Taking the lead voice's line from the phrase, counting its repeats and leaps, which settings are tried, and that a card plays the tune that it shows. |
+### The piles always represent the exact total
 
-The proofs are about calls that return, and rely on the claims of Stet's `big` library. The sound tests record the real synthesizer in Chromium, and measure its pitches, strikes and peaks. Nobody has judged it by ear.
+- **Proved:** Any hoard's piles are worth exactly its total, and no pile is left full. A beat adds exactly one handful. Changing a setting other than the starting count keeps every coin.
+- **Only tested:** Reading a typed count, writing and drawing the piles, and that each control asks for the right change.
 
-To check it all, run `stet prove --thorough` and `stet test --thorough --scripts`.
+### Each carry makes one strike on its own drum
+
+- **Proved:** A pile carries just when it and those below it overflow. While the drums are on, a beat has one strike for each carry, on that pile's drum, and no others. A higher pile's drum is set deeper and longer.
+- **Only tested:** All that happens to a beat after that: it goes to the speaker once and in time, each strike starts its own drum once, and each drum sounds at its own pitch.
+
+### Jumping to a count gives the same notes as counting there
+
+- **Proved:** For the same settings, a beat's notes and strikes depend only on the total, however it was reached. A voice that's on has one note, at the step that its piles add up to. Its pitch is that step of the scale, in the key and within the voice's range. It's marked as held just when the voice holds its notes, had the same step a handful ago, and the hoard wasn't empty then.
+- **Only tested:** The tables of scales and keys, the controls, the pitch at which each voice really sounds, and when the synthesizer holds, restarts or damps a note.
+
+### Recommendations are scored on the notes they'd play
+
+- **Proved about a score:** The line that's scored is the highest voice that's on, in its own tune's first phrase, with a held note counted once. The repeats and leaps are counted from that line, and the score follows from them, as described above. The formula never punishes more repetition or fewer leaps.
+- **Proved about the survey:** It tries just the settings described above, once each. The number tried counts them, apart from yours, the bars are those with your piles, and every pick is one of them. There are at most six picks, best first. None scores 0 or has your tune's notes, and no two share a handful or their notes. A setting that scores above 0 is only left out if it has your tune's notes, if a pick that's at least as good has its handful or its notes, or if six picks are at least as good.
+- **Proved about playing one:** The tune that a pick gives to be played has the notes of the one that was scored, whatever the tempo and drums. The playhead plays just the beats of its phrase.
+- **Only tested:** That the survey on the page is of the tune that's open, what the cards and bars show, and that a click plays the one that's shown from its start.
+
+### How far that goes
+
+The proofs are about calls that return, and rely on the claims of Stet's `big` library. They stop at the files that have vars, views or sound. The tests of those listen in three places:
+
+- **At a fake speaker.** Most page tests do. One works the counting controls in random orders, and compares the piles, notes and drums with a plain model.
+- **In the saved sound.** These record the real synthesizer in Chromium, and measure each voice's pitches, each drum and the peaks.
+- **At the real speaker.** test/speaker.py works the built page in Chromium, and checks every sound that it starts against plain division. It supplies the clock, so the rule for a sound card whose clock drifts is only tested by itself. If that clock stops, beats are dropped.
+
+Nobody has judged it by ear.
+
+To check it all, run `stet prove --thorough` and `stet test --thorough --scripts`. The script needs Python 3.10 or later.
 
 ## The code
 
-It's all in site/src, with each file's tests beside it.
+It's all in site/src, with each file's tests beside it, apart from the script in test/.
 
 - **The rules** have no vars or views. `piles` and `tally` count, `tune`, `music` and `drums` turn a count into a beat, `playhead` keeps the place, and `rating` and `survey` recommend.
 - **The sound** is made in `instruments`, mixed in `synth`, and sent out by `speaker` or `recording`.
