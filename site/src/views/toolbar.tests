@@ -1,4 +1,4 @@
-import test_tabs { role, wait }
+import test_tabs { css, role, wait }
 import ../helpers { FakeSpeaker, add_handfuls, open_sevens, text_of }
 import ../speaker { Speaker }
 
@@ -15,6 +15,16 @@ test "Undo brings back the tune and the count, and a song that's chosen twice is
   expect tab.is_disabled("Undo")
   tab.click("Redo")
   expect tab.value("Number of coins in a handful") == "11" and tab.is_disabled("Redo")
+}
+
+test "Undo brings back the count after the chart's bar for your own handful is played" {
+  tab = open_sevens()
+  tab.click("More coins in a handful")
+  add_handfuls(tab, 10)
+  wait(100ms)
+  tab.click(css(".chart [aria-current=true]"))
+  tab.click("Undo")
+  expect text_of(tab, "#total") == "80" and tab.value("Number of coins in a handful") == "8"
 }
 
 test "a slide of the tempo is one step" {
