@@ -14,6 +14,7 @@ type Step =
   | rewind
   | seek(BeatsPlayed)
   | jump(u16)
+  | jump_to_start
   | handful(Coins)
   | stack(StackSize)
   | play_or_pause
@@ -68,6 +69,13 @@ fn Model.remember(edit self) {
   @redoable.clear()
 }
 
+fn Model.jump(edit self, count: Int) {
+  landing = Place { ..@place, start: count, origin: count, total: count }
+  if landing != @place { @remember() }
+  @place = landing
+  @sound_if_paused()
+}
+
 fn Model.follow(edit self, step: Step) {
   match step {
     :forward => {
@@ -88,11 +96,8 @@ fn Model.follow(edit self, step: Step) {
       @place.total = @place.origin + beat * @place.handful
       @sound_if_paused()
     }
-    :jump(count) => {
-      if count != @place.start { @remember() }
-      @place = Place { ..@place, start: count, origin: count, total: count }
-      @sound_if_paused()
-    }
+    :jump(count) => @jump(count)
+    :jump_to_start => @jump(@place.start)
     :handful(handful) => if handful != @place.handful {
       @remember()
       @place = Place { ..@place, handful, origin: @place.total }
@@ -116,13 +121,14 @@ fn enter(tab: BrowserTab, field: Str, number: Int) {
   tab.press_in(field, "enter")
 }
 
-fn perform(tab: BrowserTab, step: Step) {
+fn perform(tab: BrowserTab, step: Step, place: Place) {
   match step {
     :forward => tab.click("Add one handful")
     :back => tab.press_in("How it works", ",")
     :rewind => tab.click("Back to the start")
     :seek(beat) => tab.type("Beat of this phrase", "{beat}")
     :jump(count) => enter(tab, "Jump to any count", count)
+    :jump_to_start => enter(tab, "Jump to any count", place.start)
     :handful(handful) => enter(tab, "Number of coins in a handful", handful)
     :stack(stack) => enter(tab, "Number of coins in a stack", stack)
     :play_or_pause => {
@@ -139,7 +145,7 @@ fn expect_the_model(steps: [Step]) {
   tab = open_tab("/?tune=4-3-2.7.0.c.major_pentatonic.60.drums.on-each-0123.off-each-.off-each-")
   var model = Model {}
   for step in steps {
-    perform(tab, step)
+    perform(tab, step, model.place)
     model.follow(step)
     place = model.place
     expect text_of(tab, "#total") == place.total.with_commas()

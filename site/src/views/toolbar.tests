@@ -1,4 +1,4 @@
-import test_tabs { css, role, wait }
+import test_tabs { css, open_tab, role, wait }
 import ../helpers { FakeSpeaker, add_handfuls, open_sevens, text_of }
 import ../speaker { Speaker }
 
@@ -25,6 +25,32 @@ test "Undo brings back the count after the chart's bar for your own handful is p
   tab.click(css(".chart [aria-current=true]"))
   tab.click("Undo")
   expect text_of(tab, "#total") == "80" and tab.value("Number of coins in a handful") == "8"
+}
+
+test "whatever is played or jumped to, one Undo brings back all that was there" {
+  tab = open_tab("/")
+  add_handfuls(tab, 3)
+  wait(100ms)
+  place = "#total, #speech, .cave .handful, .tempo, .songs [aria-pressed=true]"
+  before = text_of(tab, place)
+
+  choices = each(".songs button", ".picks li", ".chart button")
+  expect tab.count(css(choices)) >= 6
+  for number in 1..=tab.count(css(choices)) {
+    choice = "{choices}:nth-of-type({number})"
+    tab.click(css("{choice}:is(button), {choice} button"))
+    tab.click("Pause")
+    tab.click("Undo")
+    wait(100ms)
+    expect text_of(tab, place) == before and tab.is_disabled("Undo")
+  }
+
+  for count in ["0", "27", "10^50"] {
+    tab.type("Jump to any count", count)
+    tab.click("Jump")
+    tab.click("Undo")
+    expect text_of(tab, place) == before and tab.is_disabled("Undo")
+  }
 }
 
 test "a slide of the tempo is one step" {
