@@ -120,8 +120,9 @@ pub fn redo() {
 }
 
 fn restart_with(chosen: Tune) {
-  if chosen != @tune { remember() }
-  @playhead = Playhead(chosen)
+  restarted = Playhead(chosen)
+  if restarted != @playhead { remember() }
+  @playhead = restarted
 }
 
 fn remember() {

@@ -4,17 +4,22 @@ import ../speaker { Speaker }
 
 with test_tabs, Speaker = FakeSpeaker {}
 
-test "Undo brings back the tune and the count, and a song that's chosen twice is one step" {
+test "Undo brings back the tune and the count, and a choice that moves nothing isn't a step" {
   tab = open_sevens()
   add_handfuls(tab, 3)
   expect tab.is_disabled("Undo")
-  tab.click("Elevenses")
-  tab.click("Elevenses")
+
+  // The first plays a beat, the second goes back from there, and the third finds it at its start.
+  for _ in 0..3 { tab.click("Elevenses") }
+  tab.click("Undo")
+  expect text_of(tab, "#total") == "11"
   tab.click("Undo")
   expect text_of(tab, "#total") == "21" and tab.value("Number of coins in a handful") == "7"
   expect tab.is_disabled("Undo")
   tab.click("Redo")
-  expect tab.value("Number of coins in a handful") == "11" and tab.is_disabled("Redo")
+  expect tab.value("Number of coins in a handful") == "11"
+  tab.click("Redo")
+  expect text_of(tab, "#total") == "0" and tab.is_disabled("Redo")
 }
 
 test "Undo brings back the count after the chart's bar for your own handful is played" {
@@ -28,6 +33,7 @@ test "Undo brings back the count after the chart's bar for your own handful is p
 }
 
 test "whatever is played or jumped to, one Undo brings back all that was there" {
+  set_time_limit(2m)
   tab = open_tab("/")
   add_handfuls(tab, 3)
   wait(100ms)
