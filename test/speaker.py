@@ -38,6 +38,7 @@ HANDFUL = 37
 LOWEST_PILE = {"melody": 0, "harmony": 3, "bass": 7}
 LINK = (f"2-2-2-2-2-2-2-2.{HANDFUL}.0.d.major_pentatonic.600.drums"
         ".on-each-012345678.on-each-345678.on-hold-78")
+SCORE = ".scrubber input"
 
 
 def pitch_at(total, voice):
@@ -177,6 +178,11 @@ class RealSpeaker(unittest.TestCase):
             bar, ["wait", 50], bar, ["wait", 75])
         jump, first_beat = expected_at(170, is_first=True), expected_at(207, is_first=True)
         self.assertEqual(beats_of(sounds), [jump, jump, first_beat, jump, first_beat, first_beat])
+
+    def test_a_click_on_the_score_sounds_a_held_note(self):
+        # The bass has one note from 128 to 255.
+        sounds = listen(["type", SCORE, "5"], ["wait", 10_000], ["type", SCORE, "6"])
+        self.assertEqual(beats_of(sounds), [expected_at(185, True), expected_at(222, True)])
 
 
 unittest.main()
