@@ -9,6 +9,7 @@ import json
 import math
 import os
 import queue
+import random
 import shutil
 import subprocess
 import tempfile
@@ -51,9 +52,9 @@ def expected_at(total, is_first=False):
     """The sounds that start as the hoard reaches this total."""
     before = total - HANDFUL
     sounds = [drum for level, drum in enumerate(DRUMS.values())
-              if total % 2**(level + 1) < before % 2**(level + 1)]
+              if before >= 0 and total % 2**(level + 1) < before % 2**(level + 1)]
     for voice in PITCHES:
-        is_held = voice == "bass" and pitch_at(total, voice) == pitch_at(before, voice)
+        is_held = voice == "bass" and before > 0 and pitch_at(total, voice) == pitch_at(before, voice)
         if is_first or not is_held:
             sounds.append(f"{voice} {pitch_at(total, voice)}")
     return sorted(sounds)
@@ -81,7 +82,12 @@ def beats_of(sounds):
 
 
 def listen(*steps):
-    """Takes the steps that listener.js describes, and returns the sounds that they led to."""
+    return listen_and_watch(*steps)[0]
+
+
+def listen_and_watch(*steps):
+    """Takes the steps that listener.js describes. Returns the sounds that they led to, and what the
+    page showed after each."""
     reports = queue.Queue()
 
     class Handler(http.server.SimpleHTTPRequestHandler):
@@ -128,7 +134,7 @@ def listen(*steps):
 
     assert "error" not in report, report["error"]
     assert all(sound["is_audible"] for sound in report["sounds"]), "a sound couldn't be heard"
-    return report["sounds"]
+    return report["sounds"], report["places"]
 
 
 class RealSpeaker(unittest.TestCase):
@@ -183,6 +189,29 @@ class RealSpeaker(unittest.TestCase):
         # The bass has one note from 128 to 255.
         sounds = listen(["type", SCORE, "5"], ["wait", 10_000], ["type", SCORE, "6"])
         self.assertEqual(beats_of(sounds), [expected_at(185, True), expected_at(222, True)])
+
+    def test_whatever_is_pressed_a_note_is_only_held_from_the_beat_before(self):
+        beat, forward = ["wait", 100], ["click", "Add one handful"]
+        moves = [["click", label] for label in
+                 ["Take a handful back", "Back to the start", "Jump", "Undo", "Redo"]]
+        moves += [["type", SCORE, str(played)] for played in [0, 1, 3, 9]]
+        choices = [beat] * 8 + [forward] * 2 + [["choose", ".play"]] * 3 + moves
+        steps = [["type", "#jump", "130"], ["click", "Jump"]]
+        steps += random.Random(1).choices(choices, k=500)
+        sounds, places = listen_and_watch(*steps)
+
+        ringing, was_playing, beats = None, False, 0
+        for number, (step, place) in enumerate(zip(steps, places)):
+            total = int(place["total"])
+            if place["is_playing"] != was_playing:
+                ringing, was_playing = None, place["is_playing"]
+            heard = sorted(name_of(sound) for sound in sounds if sound["step"] == number)
+            if heard:
+                follows = step in [beat, forward] and ringing == total - HANDFUL
+                self.assertEqual(heard, expected_at(total, is_first=not follows),
+                                 f"at {total}, after {steps[max(number - 2, 0):number + 1]}")
+                ringing, beats = total, beats + 1
+        self.assertGreater(beats, 200)
 
 
 unittest.main()

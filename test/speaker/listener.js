@@ -3,6 +3,7 @@
 const sounds = []
 const outputs = new Map()
 const dampings = new Map()
+const places = []
 
 // The page's clock only moves when a step says, so a slow machine hears the same rhythm.
 const timers = new Map()
@@ -52,22 +53,28 @@ overhear(AudioParam, "setTargetAtTime", (gain, level, time) => {
   if (level == 0) dampings.set(gain, time)
 })
 overhear(AudioBufferSourceNode, "start", (source, start) => {
-  sounds.push({ source, start, sent: source.context.currentTime })
+  sounds.push({ source, start, sent: source.context.currentTime, step: places.length })
 })
 
 function reachesTheEar(node) {
   return node == node.context.destination || (outputs.get(node) ?? []).some(reachesTheEar)
 }
 
-function describe({ source, start, sent }) {
+function describe({ source, start, sent, step }) {
   return {
     start,
     sent,
+    step,
     seconds: source.buffer.duration,
     speed: source.playbackRate.value,
     damped: dampings.get(outputs.get(source)?.[0].gain),
     is_audible: source.context.isResumed && reachesTheEar(source),
   }
+}
+
+function place() {
+  const text = selector => document.querySelector(selector).textContent
+  return { total: text("#total").replaceAll(",", ""), is_playing: text(".play") == "Pause" }
 }
 
 const actions = {
@@ -91,8 +98,9 @@ async function report() {
   for (const [action, ...values] of steps) {
     await actions[action](...values)
     await wait(0)
+    places.push(place())
   }
-  return { sounds: sounds.map(describe) }
+  return { sounds: sounds.map(describe), places }
 }
 
 report()
