@@ -18,6 +18,9 @@ pub var can_make_sound = true
 pub var history = History<Playhead>.new(max_steps: 200)
 var is_adjusting_tempo = false
 
+// The count whose beat was the last to be sounded.
+var last_heard: Count? = none
+
 pub live tune = @playhead.tune
 pub live tally = @playhead.tally
 pub live beat = music.beat_of(@tune, @tally)
@@ -32,8 +35,7 @@ task keep_time {
   var due = Clock.monotonic()
   var gap: Duration? = none
   loop {
-    @playhead.advance()
-    Speaker.play(@beat, gap)
+    count_on(gap)
     gap = @tune.beat_length()
     due += @tune.beat_length()
     await sleep(due - Clock.monotonic())
@@ -61,8 +63,8 @@ pub fn play_or_pause() {
 
 pub fn step_forward() {
   pause()
-  @playhead.advance()
-  sound_this_beat()
+  @can_make_sound = Speaker.wake()
+  count_on(none)
 }
 
 pub fn step_back() {
@@ -105,7 +107,6 @@ pub fn play_from_start(chosen: Tune) {
 // The tune then starts from this count.
 pub fn jump_to(count: Count) {
   restart_with(Tune { ..@tune, start: count })
-  Speaker.begin_afresh()
   sound_this_beat()
 }
 
@@ -134,5 +135,18 @@ fn remember() {
 fn sound_this_beat() {
   if @is_playing { return }
   @can_make_sound = Speaker.wake()
-  Speaker.play(@beat, none)
+  Speaker.begin_afresh()
+  sound(none)
+}
+
+// A note can only be held from the beat before, and the dragon may have been moved since that one.
+fn count_on(gap: Duration?) {
+  if @last_heard != @playhead.total() { Speaker.begin_afresh() }
+  @playhead.advance()
+  sound(gap)
+}
+
+fn sound(gap: Duration?) {
+  Speaker.play(@beat, gap)
+  @last_heard = @playhead.total()
 }
