@@ -167,6 +167,15 @@ class RealSpeaker(unittest.TestCase):
         gaps = [round(later - earlier, 6) for earlier, later in zip(times, times[1:])]
         self.assertEqual(gaps, [0.1, 0.1, 5.05, 0.1, 0.1])
 
+    def test_no_beat_is_lost_while_the_sound_card_has_stopped(self):
+        sounds, places = listen_and_watch(
+            ["click", "Play"], ["wait", 250], ["card_speed", 0], ["wait", 6000],
+            ["card_speed", 1], ["wait", 1000])
+        beats = int(places[-1]["total"]) // HANDFUL
+        self.assertEqual(len(beats_of(sounds)), beats)
+        self.assertEqual(beats_of(sounds), expected_run(0, beats))
+        self.assertGreater(beats, 12)
+
     def test_a_jump_and_the_steps_after_it_sound_their_counts(self):
         count = 10**100 + 30
         step = [["wait", 300], ["click", "Add one handful"]]

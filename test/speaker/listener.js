@@ -29,11 +29,14 @@ async function wait(milliseconds) {
   now = end
 }
 
-// This has the real nodes, but its clock is the page's. Like a real one, it may be silent until
-// it's resumed.
+// The sound card's clock keeps pace with the page's, until a step changes its speed.
+let card = { speed: 1, since: 0, reading: 0 }
+const cardTime = () => card.reading + (now - card.since) * card.speed
+
+// This has the real nodes, on that clock. Like a real one, it may be silent until it's resumed.
 window.AudioContext = class extends OfflineAudioContext {
   constructor() { super(2, 1, 44100) }
-  get currentTime() { return now / 1000 }
+  get currentTime() { return cardTime() / 1000 }
   async resume() { this.isResumed = true }
 }
 
@@ -80,6 +83,7 @@ function place() {
 const actions = {
   wait,
   stall(milliseconds) { now += milliseconds },
+  card_speed(speed) { card = { speed, since: now, reading: cardTime() } },
   click(label) {
     const buttons = [...document.querySelectorAll("button")]
     buttons.find(button => (button.ariaLabel ?? button.textContent) == label).click()
