@@ -176,6 +176,24 @@ class RealSpeaker(unittest.TestCase):
         self.assertEqual(beats_of(sounds), expected_run(0, beats))
         self.assertGreater(beats, 12)
 
+    def test_however_the_clocks_part_each_beat_sounds_once_and_soon_and_none_is_hurried(self):
+        dice, steps = random.Random(1), [["click", "Play"]]
+        for _ in range(40):
+            steps += [["card_speed", dice.choice([0, 0.5, 0.99, 1, 1.01, 1.5])],
+                      ["stall", dice.choice([0, 0, 30, 80, 3000])],
+                      ["wait", dice.randrange(2500)]]
+        steps += [["card_speed", 1], ["wait", 500], ["wait", 1000]]
+        sounds, places = listen_and_watch(*steps)
+        earlier, beats = [int(place["total"]) // HANDFUL for place in places[-2:]]
+
+        self.assertEqual(len(beats_of(sounds)), beats)
+        self.assertEqual(beats_of(sounds), expected_run(0, beats))
+        for sound in sounds:
+            self.assertTrue(0 < round(sound["start"] - sound["sent"], 6) <= 0.15, sound)
+        times = times_of(sounds)
+        self.assertGreaterEqual(min(round(b - a, 6) for a, b in zip(times, times[1:])), 0.1)
+        self.assertEqual(beats - earlier, 10, "the tempo didn't come back")
+
     def test_a_jump_and_the_steps_after_it_sound_their_counts(self):
         count = 10**100 + 30
         step = [["wait", 300], ["click", "Add one handful"]]
