@@ -87,6 +87,19 @@ test "a browser with no sound says so, and still counts"
   expect text_of(tab, "#total") == "7"
 }
 
+test "if the sound stops, the dragon waits, and soon says why"
+    with Speaker = FakeSpeaker { has_stopped: true } {
+  notice = "The sound has stopped, so the dragon is waiting. Pause and Play may bring it back."
+  tab = open_sevens()
+  tab.click("Play")
+  wait(1s)
+  expect not tab.is_visible(notice)
+  wait(1s)
+  expect tab.is_visible(notice) and text_of(tab, "#total") == "7"
+  tab.click("Pause")
+  expect not tab.is_visible(notice)
+}
+
 test "nothing spills over the side of a phone, even with every pile and a vast hoard" {
   set_time_limit(2m)
   tab = open_sevens()

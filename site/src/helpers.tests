@@ -4,10 +4,12 @@ import ./music { Beat }
 import ./speaker { Speaker }
 import ./tune { Part }
 
-pub data FakeSpeaker { works: Bool = true }
+pub data FakeSpeaker { works: Bool = true, has_stopped: Bool = false }
 
 pub FakeSpeaker is Speaker {
   fn wake(self) -> Bool { @works }
+
+  fn is_ready(self, _gap: Duration) -> Bool { not @has_stopped }
 
   fn play(self, _beat: Beat, _gap: Duration?) {}
 

@@ -10,9 +10,13 @@ import ./tune { Tempo, Tune }
 // After a longer stall than this, as when a laptop sleeps, the dragon doesn't hurry to catch up.
 const longest_delay = 100ms
 
+// A wait for the sound is only worth mentioning once it's this long.
+const longest_quiet_wait = 1s
+
 pub var playhead = Playhead(songs[0].tune)
 pub var is_playing = false
 pub var can_make_sound = true
+pub var is_waiting_for_sound = false
 
 // Undo brings back the count too, since the same settings sound different from another one.
 pub var history = History<Playhead>.new(max_steps: 200)
@@ -36,11 +40,26 @@ task keep_time {
   var gap: Duration? = none
   loop {
     count_on(gap)
-    gap = @tune.beat_length()
-    due += @tune.beat_length()
+    beat_length = @tune.beat_length()
+    gap = beat_length
+    due += beat_length
     await sleep(due - Clock.monotonic())
+    due += await wait_for_sound(beat_length)
     if Clock.monotonic() - due > longest_delay { due = Clock.monotonic() }
   }
+}
+
+// The dragon never counts ahead of what can be heard. This returns how long it waited.
+fn wait_for_sound(gap: Duration) -> Duration {
+  var waited = 0ms
+  while not Speaker.is_ready(gap) {
+    @is_waiting_for_sound = waited >= longest_quiet_wait
+    await sleep(10ms)
+    waited += 10ms
+  }
+
+  @is_waiting_for_sound = false
+  waited
 }
 
 pub fn play() {
@@ -52,6 +71,7 @@ pub fn play() {
 pub fn pause() {
   if not @is_playing { return }
   @is_playing = false
+  @is_waiting_for_sound = false
 
   // A beat with nothing in it lets the last notes die away.
   Speaker.play(Beat { notes: [], strikes: [] }, @tune.beat_length())

@@ -7,12 +7,15 @@ import ./synth { Synth }
 const usual_lead = 0.07
 const least_lead = 0.005
 const most_lead = 0.15
-const stalled_lead = 1.5
 
 pub port Speaker {
   // A browser only allows sound after a click or a key press, so call this from one. It returns
   // false if there's no way to make sound.
   wake() -> Bool
+
+  // Whether it's time to send the beat that comes `gap` after the last one. The sound has a clock
+  // of its own, which drifts from the page's, may be slow to start, and can stop.
+  is_ready(gap: Duration) -> Bool
 
   // Plays a beat `gap` after the last one, or as soon as it can if there's no gap to keep.
   play(beat: Beat, gap: Duration?)
@@ -29,6 +32,8 @@ var last_start = 0.0
 
 pub BrowserSpeaker is Speaker {
   fn wake(self) -> Bool { open() }
+
+  fn is_ready(self, gap: Duration) -> Bool { has_caught_up(gap) }
 
   fn play(self, beat: Beat, gap: Duration?) { schedule(beat, gap) }
 
@@ -54,9 +59,14 @@ action resume() {
   await opened.resume() catch _ {}
 }
 
+fn has_caught_up(gap: Duration) -> Bool {
+  opened = @context else return true
+  @last_start + gap.float_seconds() - opened.current_time <= most_lead
+}
+
 fn schedule(beat: Beat, gap: Duration?) {
   opened = @context else return
-  @last_start = start_time(@last_start, gap, opened.current_time) else return
+  @last_start = start_time(@last_start, gap, opened.current_time)
   if edit @synth is some(player) { player.play(beat, @last_start) }
 }
 
@@ -64,20 +74,16 @@ fn hold_nothing() {
   if edit @synth is some(player) { player.begin_afresh() }
 }
 
-// The audio clock drifts from the page's, and may be slow to start, so beats that are getting ahead
-// of it close up a little. If it has stopped they're dropped, or they'd all come out later.
-fn start_time(last: F64, gap: Duration?, now: F64) -> F64? {
+// A beat that's too late to keep its place sets the rhythm going again.
+fn start_time(last: F64, gap: Duration?, now: F64) -> F64 {
   seconds = gap?.float_seconds() else return now + usual_lead
-  lead = last + seconds - now
-  if lead < least_lead { return now + usual_lead }
-  if lead > stalled_lead { return none }
-  last + if lead > most_lead { seconds * 0.875 } else { seconds }
+  if last + seconds - now < least_lead { now + usual_lead } else { last + seconds }
 }
 
-test "beats are evenly spaced, unless the two clocks have parted" {
+test "beats are evenly spaced, unless one is late" {
   expect start_time(10.0, 250ms, 10.2) == 10.25
   expect start_time(10.0, none, 9.0) == 9.0 + usual_lead
   expect start_time(10.0, 250ms, 11.0) == 11.0 + usual_lead
-  expect start_time(10.0, 1s, 10.5) == 10.875
-  expect start_time(10.0, 250ms, 8.0) is none
+  expect start_time(10.0, 1s, 10.5) == 11.0
+  expect start_time(10.0, 250ms, 8.0) == 10.25
 }

@@ -42,5 +42,10 @@ pub view Transport() {
         "This browser can't make sound, so the dragon counts in silence."
       </p>
     }
+    if session.is_waiting_for_sound {
+      <p class="warning" role="status">
+        "The sound has stopped, so the dragon is waiting. Pause and Play may bring it back."
+      </p>
+    }
   </div>
 }
