@@ -103,6 +103,18 @@ test "a drum sounds on the beats that carry, and on no others" {
   expect struck == [3, 5, 8, 10]
 }
 
+test "a carry on the very first beat is heard" {
+  set_time_limit(2m)
+  samples = record("5.2.4.c.major.300.drums.{silent_voice}.{silent_voice}.{silent_voice}")
+  expect peak(onset(samples, 1)) > 0.02
+}
+
+test "the lowest bass note has died away before the sound ends" {
+  set_time_limit(2m)
+  samples = record("2.1.0.g.major.300.quiet.{silent_voice}.{silent_voice}.on-each-")
+  expect peak(samples[samples.size - sample_rate / 20..]) < 0.001
+}
+
 test "a carry sounds its own pile's drum" {
   set_time_limit(2m)
   level = each(0..8)
