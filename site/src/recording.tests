@@ -115,6 +115,27 @@ test "the lowest bass note has died away before the sound ends" {
   expect peak(samples[samples.size - sample_rate / 20..]) < 0.001
 }
 
+test "each instrument is as loud on the first beat as it is later" {
+  set_time_limit(2m)
+  (on, off) = ("on-hold-1", silent_voice)
+  players = each(
+    "drums.{off}.{off}.{off}",
+    "quiet.{on}.{off}.{off}",
+    "quiet.{off}.{on}.{off}",
+    "quiet.{off}.{off}.{on}",
+  )
+
+  // The counts 16 and 48 have the same carry and the same notes.
+  samples = record("16-2.1.15.c.major.300.{players}")
+  expect 0.9 < peak(onset(samples, 1)) / peak(onset(samples, 33)) < 1.1
+}
+
+test "every drum and each voice's longest note, on the last beat at top speed, end in silence" {
+  set_time_limit(2m)
+  samples = record("2-2-2-2-2-2-2-2.1.192.g.major.600.drums.on-each-.on-each-.on-each-")
+  expect peak(samples[samples.size - sample_rate / 20..]) < 0.001
+}
+
 test "a carry sounds its own pile's drum" {
   set_time_limit(2m)
   level = each(0..8)
