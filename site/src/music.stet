@@ -11,6 +11,9 @@ pub data Note { part: Part, step: Int, pitch: Int, is_struck: Bool }
 // All that's heard on one beat.
 pub data Beat { notes: List<Note>, strikes: List<Drum> }
 
+// A beat with nothing in it, which lets the last notes die away.
+pub fn Beat.rest() -> Beat { Beat { notes: [], strikes: [] } }
+
 pub spec fn Beat.has_one_note_a_voice(self) -> Bool {
   every part: Part { @notes.count(note => note.part == part) <= 1 }
 }

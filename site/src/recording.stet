@@ -7,7 +7,11 @@ import ./session
 import ./synth { Synth }
 import ./wav { sample_rate }
 
-// This leaves time for the last notes and their echo.
+// The limiter starts closed, and would muffle the first beat. This time is left out of the file.
+const warm_up_frames = sample_rate / 2
+
+// The last notes ring for a while, and then there's time for their echo and the gong.
+const ringing_seconds = 1.0
 const tail_seconds = 3.0
 
 pub action save_phrase() {
@@ -20,17 +24,23 @@ pub action save_phrase() {
     return apologize()
   }
 
-  (left, right) = (sound.get_channel_data(0).list(), sound.get_channel_data(1).list())
+  (left, right) = (samples_of(sound, 0), samples_of(sound, 1))
   bytes = await worker.run(() => wav.encode(left, right)) else wav.encode(left, right)
   Files.download(File([Uint8Array(bytes)], name, type: "audio/wav"))
 }
 
 fn render(beats: [Beat], beat_seconds: F64) -> AudioBuffer {
-  seconds = F64(beats.size) * beat_seconds + tail_seconds
-  context = OfflineAudioContext(2, (seconds * F64(sample_rate)).ceil(), sample_rate)
+  start = F64(warm_up_frames) / F64(sample_rate)
+  end = start + F64(beats.size) * beat_seconds
+  context = OfflineAudioContext(2, ((end + tail_seconds) * F64(sample_rate)).ceil(), sample_rate)
   var synth = Synth(context)
-  for i, beat in beats { synth.play(beat, F64(i) * beat_seconds) }
+  for i, beat in beats { synth.play(beat, start + F64(i) * beat_seconds) }
+  synth.play(Beat.rest(), end + ringing_seconds)
   await context.start_rendering()
+}
+
+fn samples_of(sound: AudioBuffer, channel: Int) -> List<F32> {
+  sound.get_channel_data(channel).list()[warm_up_frames..].list()
 }
 
 fn apologize() {

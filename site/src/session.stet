@@ -72,9 +72,7 @@ pub fn pause() {
   if not @is_playing { return }
   @is_playing = false
   @is_waiting_for_sound = false
-
-  // A beat with nothing in it lets the last notes die away.
-  Speaker.play(Beat { notes: [], strikes: [] }, @tune.beat_length())
+  Speaker.play(Beat.rest(), @tune.beat_length())
 }
 
 pub fn play_or_pause() {
