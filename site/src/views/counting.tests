@@ -30,6 +30,13 @@ test "a new handful is added to the coins that are already there" {
   expect text_of(tab, "#total") == "36"
 }
 
+test "a handful can be typed as the page writes it" {
+  tab = open_sevens()
+  (typed, read_as) = each(("9,999", "9999"), ("1,000", "1000"), ("1 234", "1234"))
+  enter(tab, "Number of coins in a handful", typed)
+  expect tab.value("Number of coins in a handful") == read_as
+}
+
 test "a size that makes no sense is refused, and the old one comes back" {
   tab = open_sevens()
   enter(tab, "Number of coins in a stack", each("1", "17", "", "2.5", "four"))
