@@ -71,7 +71,8 @@ view Sizes() {
 // It only ever reports a number from `least` to `most`.
 view Stepper(label: Str, amount: Int, least: Int, most: Int, on.change: Int) {
   fn enter(text: Str) {
-    if text.trim().to_int() is some(number) and least <= number <= most {
+    typed = read_count(text).to_int() catch _ { none }
+    if typed is some(number) and least <= number <= most {
       on.change(number)
     } else {
       toasts.show("Choose a whole number from {least} to {most.with_commas()}.", kind: :warning)

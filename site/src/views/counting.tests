@@ -39,7 +39,11 @@ test "a handful can be typed as the page writes it" {
 
 test "a size that makes no sense is refused, and the old one comes back" {
   tab = open_sevens()
-  enter(tab, "Number of coins in a stack", each("1", "17", "", "2.5", "four"))
+  enter(
+    tab,
+    "Number of coins in a stack",
+    each("1", "17", "", "2.5", "1,2", "-4", "10^100", "four"),
+  )
   expect tab.is_visible("Choose a whole number from 2 to 16.")
   expect tab.value("Number of coins in a stack") == "4" and tab.is_disabled("Fewer bags in a chest")
 }
