@@ -16,6 +16,19 @@ test "a tune outlasts a reload, and begins again from its start" {
   expect tab.value("Number of coins in a handful") == "8"
 }
 
+test "a change outlasts a reload that comes straight after it" {
+  tab = open_sevens()
+  tab.click("More coins in a handful")
+  tab.reload()
+  expect tab.value("Number of coins in a handful") == "8"
+}
+
+test "a damaged link stays in the address, where it can be mended" {
+  tab = open_tab("/?tune=4-3.seven")
+  wait(5s)
+  expect tab.address() == "/?tune=4-3.seven"
+}
+
 test "a copied link has the change that was just made" {
   tab = open_sevens()
   tab.click("Drums")
