@@ -1,4 +1,4 @@
-import test_tabs { open_tab, wait }
+import test_tabs { BrowserTab, open_tab, wait }
 import ./helpers { FakeSpeaker, open_sevens, text_of }
 import ./speaker { Speaker }
 
@@ -21,6 +21,50 @@ test "a change outlasts a reload that comes straight after it" {
   tab.click("More coins in a handful")
   tab.reload()
   expect tab.value("Number of coins in a handful") == "8"
+}
+
+const changers = [
+  "More coins in a handful",
+  "Drums",
+  "Harmony",
+  "Hold repeats in the melody",
+  "bags for the bass",
+]
+
+type Changer = Int where 0 <= it < changers.size
+type Changers = List<Changer> where it.size <= 8
+
+fn settings(tab: BrowserTab) -> (Text, List<Bool>) {
+  switches = ["Drums", "Harmony", "Hold repeats in the melody"]
+  (
+    text_of(tab, ".cave .handful, .picker [aria-pressed=true]"),
+    switches.map(it => tab.is_checked(it)),
+  )
+}
+
+test "any quick run of changes outlasts a reload" (clicks: Changers) {
+  set_time_limit(2m)
+  tab = open_sevens()
+  for changer in clicks { tab.click(changers[changer]) }
+  before = settings(tab)
+  tab.reload()
+  expect settings(tab) == before
+}
+
+test "a restless slider is followed, within Safari's 100 addresses in 30 s" {
+  set_time_limit(2m)
+  tab = open_sevens()
+  var addresses = [tab.address()].list()
+  for turn in 0..300 {
+    tab.type("Tempo", "{60 + turn % 50 * 10}")
+    wait(100ms)
+    if addresses.last() != tab.address() { addresses.push(tab.address()) }
+  }
+
+  expect 30 < addresses.size <= 100
+  wait(500ms)
+  tab.reload()
+  expect tab.value("Tempo") == "550"
 }
 
 test "a damaged link stays in the address, where it can be mended" {
