@@ -31,9 +31,6 @@ const changers = [
   "bags for the bass",
 ]
 
-type Changer = Int where 0 <= it < changers.size
-type Changers = List<Changer> where it.size <= 8
-
 fn settings(tab: BrowserTab) -> (Text, List<Bool>) {
   switches = ["Drums", "Harmony", "Hold repeats in the melody"]
   (
@@ -42,10 +39,10 @@ fn settings(tab: BrowserTab) -> (Text, List<Bool>) {
   )
 }
 
-test "any quick run of changes outlasts a reload" (clicks: Changers) {
+test "any quick run of changes outlasts a reload" {
   set_time_limit(2m)
-  tab = open_sevens()
-  for changer in clicks { tab.click(changers[changer]) }
+  tab = open_tab(each("/", "/?tune=damaged"))
+  for click in 0..each(1..=10) { tab.click(changers[click % changers.size]) }
   before = settings(tab)
   tab.reload()
   expect settings(tab) == before
