@@ -99,3 +99,10 @@ test "when there's nothing to recommend, it says why" {
   wait(100ms)
   expect tab.is_visible("Every voice is off, so there are no notes to judge. Switch one on.")
 }
+
+test "if all that scores nearby has your notes, it doesn't say that nothing repeats" {
+  tab = open_tab("/?tune=16-16-16.322.0.c.major_pentatonic.320.drums.off-each-.off-each-.on-hold-3")
+  wait(100ms)
+  expect tab.count(css(".picks li")) == 0 and text_of(tab, ".yours .mark") == "Score 50"
+  expect not tab.has_text(css(".empty"), "Nothing nearby has a figure that repeats")
+}
