@@ -106,3 +106,14 @@ test "if all that scores nearby has your notes, it doesn't say that nothing repe
   expect tab.count(css(".picks li")) == 0 and text_of(tab, ".yours .mark") == "Score 50"
   expect not tab.has_text(css(".empty"), "Nothing nearby has a figure that repeats")
 }
+
+test "with no cards, the reason that's given agrees with the bars" {
+  set_time_limit(2m)
+  handful = each(1, 100, 285, 322, 396, 470, 655)
+  voices = "off-each-.off-each-.on-hold-3"
+  tab = open_tab("/?tune=16-16-16.{handful}.0.c.major_pentatonic.320.drums.{voices}")
+  wait(100ms)
+  expect tab.count(css(".picks li")) == 0 and tab.count(css(".empty")) == 1
+  expect tab.has_text(css(".empty"), "Nothing nearby")
+    == tab.texts(css(".chart .height")).all(score => score == "0")
+}
