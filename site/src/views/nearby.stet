@@ -65,7 +65,11 @@ view Picks(survey: Survey, part: Part) {
   </div>
   if survey.picks.is_empty() {
     <p class="empty">
-      "Nothing nearby has a figure that repeats and at least {fewest_pitches} different notes. Try giving the {part.name} more piles."
+      if survey.current.rating.score > 0 {
+        "Every setting nearby that scores has the same notes as yours."
+      } else {
+        "Nothing nearby scores. That takes a figure that repeats, some small moves and at least {fewest_pitches} different notes. Try giving the {part.name} more piles."
+      }
     </p>
   }
   <ol class="picks">

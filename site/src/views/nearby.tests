@@ -104,7 +104,7 @@ test "if all that scores nearby has your notes, it doesn't say that nothing repe
   tab = open_tab("/?tune=16-16-16.322.0.c.major_pentatonic.320.drums.off-each-.off-each-.on-hold-3")
   wait(100ms)
   expect tab.count(css(".picks li")) == 0 and text_of(tab, ".yours .mark") == "Score 50"
-  expect not tab.has_text(css(".empty"), "Nothing nearby has a figure that repeats")
+  expect text_of(tab, ".empty") == "Every setting nearby that scores has the same notes as yours."
 }
 
 test "with no cards, the reason that's given agrees with the bars" {
