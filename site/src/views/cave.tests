@@ -28,3 +28,26 @@ test "in a narrow window, the dragon's words still begin with the largest pile" 
   tab.resize(1060, 800)
   expect starts_in_sight(tab, "speech")
 }
+
+test "until a hoard is enormous, all of its total, words and piles fit at any width" {
+  set_time_limit(2m)
+
+  // These have every pile nearly full, and long totals or top piles that are still written out.
+  (sizes, total) = each(
+    (largest_piles, 888_886_431_580_159),
+    (largest_piles, 4_294_967_295),
+    ("2-2-2-2-2-2-2-2", 888_888_888_888_831),
+    ("2-2-2-2-2-2-2-2", 227_555_583),
+    ("4-2-3-3-3", 888_888_815),
+  )
+  tab = open_hoard(sizes, total)
+
+  // The layout changes at 704 and at 1056.
+  for width in [320, 360, 390, 704, 705, 800, 1056, 1057, 1100, 1200, 1280, 1900] {
+    tab.resize(width, 800)
+    expect starts_in_sight(tab, "total") and starts_in_sight(tab, "speech")
+    for pile in 1..=tab.count(css(".pile")) {
+      expect not tab.overflows_horizontally(css(".pile:nth-child({pile}) .amount"))
+    }
+  }
+}
