@@ -28,7 +28,7 @@ pub view Cave() {
     <art.Stalactites/>
     <div class="total">
       <div class="scroller" tabindex={if @is_enormous { 0 }}>
-        <strong id="total">{@total}</strong>
+        <strong id="total" style.--characters={@total.size}>{@total}</strong>
       </div>
       <p>
         "{Treasure.coin.noun_for(@piles.total)} in the hoard"
