@@ -18,7 +18,7 @@ pub spec fn is_after(tally: Tally, tune: Tune, origin: Count, beats: Int) -> Boo
 
 // The phrase that comes after the count `origin`. The score and the survey both get theirs here.
 pub fn phrase_after(tune: Tune, origin: Count) -> List<Beat> {
-  claim result.size == phrase_beats
+  claim result.size == 64
   claim every beat in result { beat.has_one_note_a_voice() }
 
   tallies_after(tune, origin).map(tally => beat_of(tune, tally))
@@ -83,6 +83,9 @@ pub fn Playhead.total(self) -> read Count { @tally.piles.total }
 
 pub fn Playhead.advance(edit self) {
   claim @tune == old @tune and @total().value() == (old self).total().value() + @tune.handful
+
+  // A phrase is played to its end before the next begins.
+  claim @played == old @played % 64 + 1
 
   if @played == phrase_beats {
     @origin = @tally.piles.total

@@ -13,8 +13,8 @@ pub data Rating { repetition: Percent, leaps: Percent, score: Percent }
 
 pub fn rate(line: [Note]) -> Rating {
   // A drone or a trill is all repetition and no leaps, but nobody would call it a tune.
-  claim if Set.of(line.map(note => note.pitch)).size < fewest_pitches { result.score == 0 }
-  claim if Set.of(line.map(note => note.pitch)).size >= fewest_pitches {
+  claim if Set.of(line.map(note => note.pitch)).size < 4 { result.score == 0 }
+  claim if Set.of(line.map(note => note.pitch)).size >= 4 {
     result.score == score_of(result.repetition, result.leaps)
   }
 

@@ -6,7 +6,7 @@ import ./rating { Rating, rate }
 import ./tally { Handful }
 import ./tune { Part, Tune }
 
-pub const most_picks = 6
+const most_picks = 6
 
 const handful_reach = 12
 
@@ -255,7 +255,7 @@ spec fn all_differ(picks: [Trial]) -> Bool {
 }
 
 spec fn are_fit_to_show(picks: [Trial], current: Trial) -> Bool {
-  picks.size <= most_picks
+  picks.size <= 6
     and (every pick in picks { pick.rating.score > 0 and not have_same_notes(pick, current) })
     and (every i in 1..picks.size { picks[i - 1].rating.score >= picks[i].rating.score })
     and all_differ(picks)
@@ -267,8 +267,7 @@ spec fn is_covered(trial: Trial, picks: [Trial], current: Trial) -> Bool {
     or (any pick in picks {
       share_handful_or_notes(pick, trial) and pick.rating.score >= trial.rating.score
     })
-    or (picks.size == most_picks
-      and every pick in picks { pick.rating.score >= trial.rating.score })
+    or (picks.size == 6 and every pick in picks { pick.rating.score >= trial.rating.score })
 }
 
 // The settings that README.md says are tried. Nothing changes but the handful and the sizes.

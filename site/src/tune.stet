@@ -78,6 +78,13 @@ pub fn Tune.voice(self, part: Part) -> edit Voice {
   }
 }
 
+// The claims about notes look a voice up just as the code does, so a mix-up would fool them.
+pub proof fn each_part_has_its_own_voice(tune: Tune) {
+  claim tune.voice(:melody) == tune.melody
+  claim tune.voice(:harmony) == tune.harmony
+  claim tune.voice(:bass) == tune.bass
+}
+
 pub fn Tune.tally_at(self, total: Count) -> Tally { Tally.at(total, @sizes, @handful) }
 
 pub fn Tune.beat_length(self) -> Duration { 1m / @tempo }
