@@ -7,6 +7,15 @@ A dragon adds a handful of coins to its hoard on every beat, and sorts them into
 
 It's written in Stet, whose pages are experimental. It has only been tried in Chromium.
 
+## Questions for the owner
+
+- **Should a large handful make more strikes?** A carry is that of a sum on paper, so a handful of 9 into stacks of 4 strikes the first drum at most once, and a handful of 8 never does. Counting it in coin by coin would strike it two or three times a beat.
+- **Should the count be kept, as the tune is?** A reload or a copied link begins again from the starting count, and a reload empties Undo. **Back to the start**, the score and the step buttons aren't steps for Undo, so that they don't wipe out Redo.
+- **Should each slide of the tempo be its own step for Undo?** Slides with no other change between them are one, however far apart.
+- **Should a voice follow a pile that's added later?** It does, unless **all** was used to clear its piles, even if it had been narrowed to one.
+- **Should rhythm count in a score?** A held note counts once, so a slow line of a few notes can score well, and two lines that differ only in how long they hold are taken to have the same notes.
+- **Is 1,000 digits enough for a jump?** The piles have no limit, but a longer count is refused, as is any exponent above 4,000.
+
 ## Using it
 
 - Press **Play**, or try one of the six songs. Click the score to go to any beat.
@@ -21,9 +30,11 @@ It's written in Stet, whose pages are experimental. It has only been tried in Ch
 - **A carry is that of a sum on paper.** The handful is sorted into piles before it's added, so a pile carries at most once on a beat. With stacks of 4, a handful of 9 is two ready-made stacks and a coin, and only that coin can set off the first drum.
 - **A count is a number of coins,** and needn't be a whole number of handfuls. Its drums are the carries of the handful that would have reached it.
 - **A voice turns back at the top of its range,** and doesn't wrap round.
-- **A held note** is sounded afresh after a jump, when Play is pressed, and at the start of a song or a recommendation, since it may have faded.
+- **A held note** is only held from the beat that was heard just before it. After a pause or any move, it's sounded afresh, since it may have faded.
+- **If the sound stops or falls behind,** the dragon waits for it, and says so after a second. A browser that has no Web Audio counts in silence.
+- **The address** takes each change at once. After some thirty in quick succession it can be half a second behind. A damaged link is left there until the tune is changed.
 - **The survey** tries the handfuls within 12 of yours, and each pile one larger or smaller with the handfuls within 2. It judges the first 64 beats of the highest voice that's on.
-- **A score** is the share of five-note figures whose shape has been heard before, times the share of moves that are no wider than a fourth. A line with fewer than four different notes scores 0. No two recommendations have the same handful or the same notes, and those that don't beat your tune have a gray score.
+- **A score** is the share of five-note figures whose shape has been heard before, times the share of moves that are no wider than a fourth. One note over and over has no shape. A line with fewer than four different notes scores 0. No two recommendations have the same handful or the same notes, and those that don't beat your tune have a gray score.
 
 ## The rules that it keeps
 
@@ -46,7 +57,7 @@ It's written in Stet, whose pages are experimental. It has only been tried in Ch
 
 - **Proved about a score:** The line that's scored is the highest voice that's on, in its own tune's first phrase, with a held note counted once. The repeats and leaps are counted from that line, and the score follows from them, as described above. The formula never punishes more repetition or fewer leaps.
 - **Proved about the survey:** It tries just the settings described above, once each. The number tried counts them, apart from yours, the bars are those with your piles, and every pick is one of them. There are at most six picks, best first. None scores 0 or has your tune's notes, and no two share a handful or their notes. A setting that scores above 0 is only left out if it has your tune's notes, if a pick that's at least as good has its handful or its notes, or if six picks are at least as good.
-- **Proved about playing one:** The tune that a pick gives to be played has the notes of the one that was scored, whatever the tempo and drums. The playhead plays just the beats of its phrase.
+- **Proved about playing one:** The tune that a pick gives to be played has the notes of the one that was scored, whatever the tempo and drums. The playhead plays just the beats of its phrase, and reaches the 64th before it begins another.
 - **Only tested:** That the survey on the page is of the tune that's open, what the cards and bars show, and that a click plays the one that's shown from its start.
 
 ### How far that goes
@@ -54,8 +65,8 @@ It's written in Stet, whose pages are experimental. It has only been tried in Ch
 The proofs are about calls that return, and rely on the claims of Stet's `big` library. They stop at the files that have vars, views or sound. The tests of those listen in three places:
 
 - **At a fake speaker.** Most page tests do. One works the counting controls in random orders, and compares the piles, notes and drums with a plain model.
-- **In the saved sound.** These record the real synthesizer in Chromium, and measure each voice's pitches, each drum and the peaks.
-- **At the real speaker.** test/speaker.py works the built page in Chromium, and checks every sound that it starts against plain division. It supplies the clock, so the rule for a sound card whose clock drifts is only tested by itself. If that clock stops, beats are dropped.
+- **In the saved sound.** These record the real synthesizer in Chromium, and measure each voice's pitches, each drum, the peaks, and how the sound begins and ends.
+- **At the real speaker.** test/speaker.py works the built page in Chromium, and checks every sound that it starts against plain division. It presses the controls at random, and supplies the clocks, with a sound card that stops, drags and races.
 
 Nobody has judged it by ear.
 
