@@ -7,15 +7,6 @@ A dragon adds a handful of coins to its hoard on every beat, and sorts them into
 
 It's written in Stet, whose pages are experimental. It has only been tried in Chromium.
 
-## Questions for the owner
-
-- **Should a large handful make more strikes?** A carry is that of a sum on paper, so a handful of 9 into stacks of 4 strikes the first drum at most once, and a handful of 8 never does. Counting it in coin by coin would strike it two or three times a beat.
-- **Should the count be kept, as the tune is?** A reload or a copied link begins again from the starting count, and a reload empties Undo. **Back to the start**, the score and the step buttons aren't steps for Undo, so that they don't wipe out Redo.
-- **Should each slide of the tempo be its own step for Undo?** Slides with no other change between them are one, however far apart.
-- **Should a voice follow a pile that's added later?** It does, unless **all** was used to clear its piles, even if it had been narrowed to one.
-- **Should rhythm count in a score?** A held note counts once, so a slow line of a few notes can score well, and two lines that differ only in how long they hold are taken to have the same notes.
-- **Is 1,000 digits enough for a jump?** The piles have no limit, but a longer count is refused, as is any exponent above 4,000.
-
 ## Using it
 
 - Press **Play**, or try one of the six songs. Click the score to go to any beat.
@@ -23,18 +14,37 @@ It's written in Stet, whose pages are experimental. It has only been tried in Ch
 - **Jump** to a count of up to 1,000 digits, such as `1,000,000` or `10^100`. The tune then starts from there.
 - Pick the piles that each **voice** adds up, and the key, the scale and the tempo.
 - Play one of the **shapely tunes nearby**. It goes back to your starting count, since that's where it was scored. **Undo** brings back your tune and your count.
+- Send the dragon on a **wide search** for the best handfuls for your piles, and play what it finds.
 - **Copy link** shares the tune, and **Save sound** downloads the 64 beats on the score. **How it works** lists the keys.
 
-## What the brief left open
+## How it behaves
 
-- **A carry is that of a sum on paper.** The handful is sorted into piles before it's added, so a pile carries at most once on a beat. With stacks of 4, a handful of 9 is two ready-made stacks and a coin, and only that coin can set off the first drum.
+The brief left these open, and the owner has accepted them.
+
+- **A carry is that of a sum on paper.** The handful is sorted into piles before it's added, so a pile carries at most once on a beat. With stacks of 4, a handful of 9 is two ready-made stacks and a coin, and only that coin can set off the first drum. A handful of 8 never strikes it.
 - **A count is a number of coins,** and needn't be a whole number of handfuls. Its drums are the carries of the handful that would have reached it.
+- **The count isn't kept with the tune.** A reload or a copied link begins again from the starting count, and a reload empties Undo.
+- **Back to the start,** the score and the step buttons aren't steps for Undo, so they don't wipe out Redo.
+- **Slides of the tempo** with no other change between them are one step for Undo, however far apart.
+- **A jump** is refused if it has more than 1,000 digits, or an exponent above 4,000. The piles themselves have no limit.
 - **A voice turns back at the top of its range,** and doesn't wrap round.
+- **A voice follows a pile that's added later,** even if it had been narrowed to one, unless **all** was used to clear its piles.
 - **A held note** is only held from the beat that was heard just before it. After a pause or any move, it's sounded afresh, since it may have faded.
 - **If the sound stops or falls behind,** the dragon waits for it, and says so after a second. A browser that has no Web Audio counts in silence.
 - **The address** takes each change at once. After some thirty in quick succession it can be half a second behind. A damaged link is left there until the tune is changed.
 - **The survey** tries the handfuls within 12 of yours, and each pile one larger or smaller with the handfuls within 2. It judges the first 64 beats of the highest voice that's on.
 - **A score** is the share of five-note figures whose shape has been heard before, times the share of moves that are no wider than a fourth. One note over and over has no shape. A line with fewer than four different notes scores 0. No two recommendations have the same handful or the same notes, and those that don't beat your tune have a gray score.
+- **Rhythm doesn't count in a score.** A held note counts once, so a slow line of a few notes can score well, and two lines that differ only in how long they hold have the same notes.
+
+## The wide search
+
+- **It runs only when asked,** and tries a range of handfuls with your piles: all of them, the odd ones, or those that share no factor with any pile's size. It refuses a bad or backwards range, a range with no such handful, and a tune with every voice off. A refusal leaves the earlier search alone, even if that's still running.
+- **A handful scores as its weakest phrase.** One to four phrases are heard from the starting count, in the voice that the survey judges. Each is scored by itself, so a note that's held over into it counts as its first.
+- **The finds** are the best twelve at most, with the smaller handful first in a tie. None scores 0. Of handfuls with the same notes in every phrase heard, only the smallest that was tried is shown. Your own handful competes if the search covers it, and is marked as yours.
+- **It goes from the smallest handful up,** while the music plays on. **Stop** leaves the best so far, and names the last handful that it tried. A new search replaces the old one.
+- **Playing a find** changes only the handful, and goes back to the starting count. One Undo brings back your tune and your count, and the finds stay where they are.
+- **The finds belong to** the piles' sizes, the scale, the starting count, which voice is judged, and that voice's piles and holding. If one of those changes, a running search stops, and the finds are out of date. Once the settings are back they can be played again, but the search stays stopped. Only the piles that the hoard has count here, and not whether the voice would follow one that's added later.
+- **A search isn't kept** in the link, and isn't a step for Undo.
 
 ## The rules that it keeps
 
