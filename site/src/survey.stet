@@ -1,6 +1,6 @@
 // Tries the settings around a tune, and recommends the ones that sound best.
 import ./music { Beat, Note }
-import ./piles { PileSize }
+import ./piles { Count, PileSize }
 import ./playhead { phrase_after, same_notes_at_any_tempo }
 import ./rating { Rating, rate }
 import ./tally { Handful }
@@ -19,12 +19,12 @@ pub type Trial {
   pub readonly line: List<Note>,
   pub readonly rating: Rating,
 }
-  claim @line == opening_line(@tune) and @rating == rate(@line)
+  claim @line == line_after(@tune, @tune.start) and @rating == rate(@line)
 
 pub fn Trial.new(take tune: Tune) -> Trial {
   claim result.tune == tune
 
-  line = opening_line(tune)
+  line = line_after(tune, tune.start)
   rating = rate(line)
   Trial { tune, line, rating }
 }
@@ -54,16 +54,17 @@ pub fn lead_part(tune: Tune) -> Part? {
   Part.all.first_where(part => tune.voice(part).is_on)
 }
 
-// The notes that the lead voice begins in the first phrase. A note that's held counts once.
-fn opening_line(tune: Tune) -> List<Note> {
+// The notes that the lead voice begins in the phrase after the count `origin`. A note that's held
+// counts once.
+pub fn line_after(tune: Tune, origin: Count) -> List<Note> {
   claim if lead_part(tune) is some(lead) {
-    result == begun(sung_by(lead, phrase_after(tune, tune.start)))
+    result == begun(sung_by(lead, phrase_after(tune, origin)))
   } else {
     result.is_empty()
   }
 
   part = lead_part(tune) else return []
-  phrase = phrase_after(tune, tune.start)
+  phrase = phrase_after(tune, origin)
   var line = List<Note>()
   for done, beat in phrase {
     invariant line == begun(sung_by(part, phrase[..done]))

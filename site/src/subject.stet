@@ -1,0 +1,44 @@
+// The settings that a wide search belongs to. Along with a handful, they're all that a score
+// depends on.
+import ./music { Note }
+import ./piles { Count, Sizes }
+import ./playhead { phrase_beats }
+import ./survey { lead_part, line_after }
+import ./tally { Handful }
+import ./tune { Part, Scale, Tune, Voice, max_piles }
+
+pub const most_phrases = 4
+
+// The part is the one that's judged. Its voice follows no pile that the hoard doesn't have.
+pub data Subject { sizes: Sizes, scale: Scale, start: Count, part: Part, voice: Voice }
+
+// There's none if every voice is off.
+pub fn Subject.of(tune: Tune) -> Subject? {
+  part = try lead_part(tune)
+
+  // The page doesn't show whether a voice would follow a later pile, so nobody could put that back.
+  var voice = copy tune.voice(part)
+  for level in tune.sizes.size + 1..max_piles { voice.follows[level] = false }
+  Subject { sizes: copy tune.sizes, scale: tune.scale, start: copy tune.start, part, voice }
+}
+
+// The notes that this handful begins in one phrase, in the key of C. The first phrase is 0.
+pub fn Subject.line(self, handful: Handful, phrase: Int) -> List<Note> {
+  require 0 <= phrase < most_phrases
+
+  line_after(@solo(handful), @start.add_int(phrase * phrase_beats * handful))
+}
+
+fn Subject.solo(self, handful: Handful) -> Tune {
+  off = Voice { is_on: false }
+  Tune {
+    sizes: copy @sizes,
+    handful,
+    start: copy @start,
+    melody: if @part == :melody { @voice } else { off },
+    harmony: if @part == :harmony { @voice } else { off },
+    bass: if @part == :bass { @voice } else { off },
+    has_drums: false,
+    scale: @scale,
+  }
+}
