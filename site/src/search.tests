@@ -1,7 +1,7 @@
 import big { Integer }
 import ./request { Kind }
 import ./songbook { songs }
-import ./tune { Voice }
+import ./tune { Part, Voice }
 
 const pocket_money = songs[0].tune
 const caravan = songs[3].tune
@@ -87,4 +87,87 @@ test "a find changes only the handful, and can't be played with other piles" {
   open = Tune { ..pocket_money, key: :d, tempo: 60, bass: Voice { is_on: false } }
   expect search.to_play(search.finds[1], open) == Tune { ..open, handful: 3 }
   expect search.to_play(search.finds[1], Tune { ..open, sizes: [5, 2, 3, 3, 3] }) is none
+}
+
+// The rest is a slow model, from the rules in README.md. It gets its notes by plain division, in
+// the tune's own key, and hears every phrase of every handful before it leaves any out.
+data Heard { handful: Int, pitches: List<List<Int>>, scores: List<Int> }
+
+fn model_note(tune: Tune, part: Part, total: Int) -> Note {
+  var sum = 0, rest = total
+  for level, size in tune.sizes {
+    if tune.voice(part).follows[level] { sum += rest % size }
+    rest /= size
+  }
+
+  if tune.voice(part).follows[tune.sizes.size] { sum += rest }
+  scale = tune.scale.semitones
+  highest = scale.size * part.octaves
+  step = highest - (sum % (2 * highest) - highest).abs()
+  pitch = part.lowest_pitch + tune.key.shift + 12 * (step / scale.size) + scale[step % scale.size]
+  Note { part, step, pitch, is_struck: true }
+}
+
+fn model_hear(tune: Tune, part: Part, phrases: Int, handful: Int) -> Heard {
+  start = tune.start.to_int() else panic("the model's counts are small")
+  var lines = List.filled(phrases, List<Note>())
+  for beat in 0..64 * phrases {
+    note = model_note(tune, part, start + (beat + 1) * handful)
+    edit line = lines[beat / 64]
+    if not tune.voice(part).holds or line.last() != note { line.push(note) }
+  }
+
+  pitches = lines.map(line => line.map(note => note.pitch))
+  Heard { handful, pitches, scores: lines.map(line => Int(rate(line).score)) }
+}
+
+fn model_finds(tune: Tune, part: Part, request: Request) -> List<Heard> {
+  var heard = List<Heard>()
+  for handful in request.from..=request.to {
+    if request.kind == :odd and handful % 2 == 0 { continue }
+    shares_factor = [2, 3, 5, 7, 11, 13].any(
+      prime => handful % prime == 0 and tune.sizes.any(size => size % prime == 0)
+    )
+    if request.kind == :coprime and shares_factor { continue }
+    heard.push(model_hear(tune, part, request.phrases, handful))
+  }
+
+  var finds = heard.filter(
+    it => not it.scores.has(0)
+      and not heard.any(other => other.handful < it.handful and other.pitches == it.pitches)
+  )
+  finds.sort_by(it => (-(it.scores.min() else 0), it.handful))
+  finds.truncate(12)
+  finds
+}
+
+type Width = Int where 23 <= it <= 120
+type Batch = Int where 1 <= it <= 20
+
+test "whatever the tune and the batches, the finds are the model's" (
+  drawn: Tune,
+  part: Part,
+  start: u32,
+  asked: Request,
+  width: Width,
+  batch: Batch,
+) {
+  var tune = Tune { ..drawn, start: Integer.from_int(start) }
+  for higher in Part.all[..Int(part)] { tune.voice(higher).is_on = false }
+  tune.voice(part).is_on = true
+
+  // Any 23 numbers in a row include one that shares no factor with any size.
+  from = min(asked.from, 9999 - width)
+  request = Request { ..asked, from, to: from + width }
+  var search = Search(tune, request)
+  while not search.is_finished() { search = search.further(batch) }
+
+  found = search.finds.map(find => Heard {
+    handful: find.handful,
+    pitches: find.phrases.map(phrase => phrase.line.map(note => note.pitch + tune.key.shift)),
+    scores: find.phrases.map(phrase => Int(phrase.score)),
+  })
+
+  expect found == model_finds(tune, part, request)
+  expect search.finds.all(find => find.score == find.phrases.map(phrase => phrase.score).min())
 }
