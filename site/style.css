@@ -32,6 +32,26 @@ main { max-width: 84rem; margin-inline: auto; padding: 1rem 1.25rem 3rem; displa
 .panel h2 { margin: 0; font: 700 1.25rem var(--font-heading) }
 .panel hgroup p { margin: 0.25rem 0 0; color: var(--muted-foreground); font-size: 0.85rem }
 
+/* A card for a tune that has been scored. */
+.trial {
+  display: grid;
+  grid-template: "title mark" 1fr "line line" 2.6rem "facts facts" auto / 1fr auto;
+  align-items: start;
+  gap: 0.3rem 0.75rem;
+  width: 100%;
+  padding: 0.6rem 0.75rem;
+  border: 1px solid var(--edge);
+  border-radius: var(--radius);
+  background: #140f1c;
+  text-align: start;
+}
+button.trial { height: 100% }
+button.trial:hover { border-color: var(--gold) }
+.trial .title { grid-area: title; display: flex; align-items: center; gap: 0.4rem; font-size: 0.85rem; font-weight: 600 }
+.trial .title svg { flex: none; color: var(--gold) }
+.trial .mark { grid-area: mark; color: var(--gold); font-size: 1.2rem; line-height: 1.2 }
+.trial > .contour { grid-area: line }
+
 @media (max-width: 66rem) {
   .workspace { grid-template-columns: minmax(0, 1fr) }
 }

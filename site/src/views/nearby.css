@@ -3,31 +3,9 @@
 .picks { display: grid; grid-template-columns: repeat(auto-fill, minmax(15rem, 1fr)); gap: 0.6rem; margin: 0; padding: 0; list-style: none }
 .picks li { margin: 0 }
 
-.trial {
-  display: grid;
-  grid-template: "title mark" 1fr "line line" 2.6rem "facts facts" auto / 1fr auto;
-  align-items: start;
-  gap: 0.3rem 0.75rem;
-  width: 100%;
-  padding: 0.6rem 0.75rem;
-  border: 1px solid var(--edge);
-  border-radius: var(--radius);
-  background: #140f1c;
-  text-align: start;
-}
-.picks .trial { height: 100% }
-.picks .trial:hover { border-color: var(--gold) }
 .yours { grid-template: "title line facts mark" 2rem / auto 1fr auto auto; align-items: center; border-style: dashed; background: none }
-
-.title { grid-area: title; display: flex; align-items: center; gap: 0.4rem; font-size: 0.85rem; font-weight: 600 }
-.title :global(svg) { flex: none; color: var(--gold) }
-.mark { grid-area: mark; color: var(--gold); font-size: 1.2rem; line-height: 1.2 }
 .no-better .mark { color: var(--muted-foreground) }
 .trial small { grid-area: facts; color: var(--muted-foreground); font-size: 0.78rem }
-.trial > svg { grid-area: line; width: 100%; height: 100%; fill: none; stroke: var(--melody) }
-.trial > .harmony { stroke: var(--harmony) }
-.trial > .bass { stroke: var(--bass) }
-polyline { stroke-width: 1.5; stroke-linejoin: round; vector-effect: non-scaling-stroke }
 
 h3 { margin: 0.25rem 0 0; color: var(--muted-foreground); font: 400 0.85rem var(--font-sans); letter-spacing: 0 }
 .chart { display: grid; grid-template-columns: repeat(auto-fit, minmax(1.5rem, 1fr)); gap: 0.5rem 3px }

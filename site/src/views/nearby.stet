@@ -7,6 +7,7 @@ import ../session
 import ../survey { Survey, Trial, lead_part, survey }
 import ../tune { Part, Tune, slowest_tempo }
 import ../words { Treasure }
+import ./contour { Contour }
 
 var latest: Survey? = none
 
@@ -91,20 +92,8 @@ view Picks(survey: Survey, part: Part) {
 }
 
 view Findings(trial: Trial, part: Part) {
-  live lowest = trial.pitches().min() else 0
-  live highest = trial.pitches().max() else 0
-
   <b class="mark"><span class="sr-only">"Score "</span>{trial.rating.score}</b>
-  <svg
-    class={part.name}
-    viewBox="0 {-@highest - 1} {max(trial.line.size - 1, 1)} {@highest - @lowest + 2}"
-    preserveAspectRatio="none"
-    aria-hidden="true"
-  >
-    <polyline
-      points={List.filled_by(trial.line.size, i => "{i},{-trial.line[i].pitch}").join(" ")}
-    />
-  </svg>
+  <Contour line={trial.line} part={part} pitches={trial.pitches()}/>
   <small>
     "{trial.rating.repetition}% repeats · {trial.rating.leaps}% leaps"
     if Set.of(trial.pitches()).size < fewest_pitches { " · too few notes to score" }
