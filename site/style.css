@@ -24,7 +24,7 @@ main { max-width: 84rem; margin-inline: auto; padding: 1rem 1.25rem 3rem; displa
 .masthead h1 { margin: 0; color: var(--gold); font-size: clamp(1.5rem, 4vw, 2rem) }
 .masthead p { margin: 0; color: var(--muted-foreground) }
 
-.workspace { display: grid; grid-template-columns: minmax(0, 1fr) 21rem; gap: 1rem }
+.workspace { display: grid; grid-template-columns: minmax(0, 1fr) 21rem; grid-auto-flow: dense; gap: 1rem }
 
 .stage, .panel { min-width: 0; border: 1px solid var(--edge); border-radius: 1rem; background: var(--panel) }
 .stage { display: flex; flex-direction: column; overflow: hidden }

@@ -10,6 +10,7 @@ import ./views/score { Score }
 import ./views/songs { Songs }
 import ./views/toolbar { Toolbar }
 import ./views/transport { Transport }
+import ./views/wide_search { WideSearch }
 
 with Speaker = BrowserSpeaker {}
 
@@ -31,6 +32,7 @@ view Page() {
       </section>
       <Counting/>
       <Nearby/>
+      <WideSearch/>
       <Voices/>
     </div>
     <help.Help/>

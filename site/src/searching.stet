@@ -1,0 +1,31 @@
+// The latest wide search, and the work of moving it along.
+import worker
+import ./request { Request }
+import ./search { Search }
+import ./session
+
+// The page hears how far a search has got after each batch. With no worker, a batch holds up the
+// music, so it has to be over well within the time by which a beat is sent early.
+const worker_batch = 40
+const page_batch = 3
+
+pub var latest: Search? = none
+
+// A refusal leaves the earlier search alone.
+pub fn begin(request: Request) {
+  search = Search(session.tune, request)
+  @latest = search
+  run()
+}
+
+action run() {
+  restart if running
+
+  var has_worker = true
+  while @latest is some(search) and not search.is_finished() {
+    further = if has_worker { await worker.run(() => search.further(worker_batch)) } else { none }
+    has_worker = further is not none
+    if not has_worker { await sleep(1ms) }
+    @latest = further else search.further(page_batch)
+  }
+}

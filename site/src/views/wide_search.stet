@@ -1,0 +1,126 @@
+// The wide search: a form that asks for one, and a card for each find.
+import icons { Icon }
+import ../playhead { phrase_beats }
+import ../request { Kind, PhraseCount, Refusal, Request }
+import ../search { Find, Search }
+import ../searching
+import ../session
+import ../subject { most_phrases }
+import ../survey { lead_part }
+import ../tune { Part }
+import ../words { shortened }
+import ./contour { Contour }
+
+pub view WideSearch() {
+  <section class="panel wide-search">
+    <hgroup>
+      <h2>"A wide search"</h2>
+      <p>
+        "Send the dragon to try other handfuls with your piles. Each scores as its weakest phrase of {phrase_beats} beats, so a good opening isn't enough."
+      </p>
+    </hgroup>
+    <Asking/>
+    if searching.latest is some(search) {
+      <Report search={search}/>
+      <ol class="finds">
+        for find in search.finds {
+          <li><FindCard find={find} part={search.subject.part}/></li>
+        }
+      </ol>
+    }
+  </section>
+}
+
+view Asking() {
+  var from = "1"
+  var to = "999"
+  var kind = Kind.odd
+  var phrases: PhraseCount = most_phrases
+  var refusal: Refusal? = none
+
+  // These can mend a refusal from outside the form.
+  task forget_refusal {
+    restart on lead_part(session.tune), session.tune.sizes
+
+    @refusal = none
+  }
+
+  fn ask() {
+    @refusal = none
+    searching.begin(Request.read(@from, @to, @kind, @phrases)) catch reason { @refusal = reason }
+  }
+
+  <form class="asking" on.submit={ask()} on.input={@refusal = none}>
+    <label>"From" <input inputmode="numeric" autocomplete="off" value={edit @from}/></label>
+    <label>"To" <input inputmode="numeric" autocomplete="off" value={edit @to}/></label>
+    <label class="kind">
+      "Which handfuls"
+      <select value={edit @kind}>
+        for choice in Kind.all { <option value={choice.name}>{choice.label}</option> }
+      </select>
+    </label>
+    <label>
+      "Phrases to hear"
+      <select value={edit @phrases}>
+        for count in 1..=most_phrases { <option value={count}>{count}</option> }
+      </select>
+    </label>
+    <button><Icon name={icons.telescope}/>"Search"</button>
+  </form>
+  if @refusal is some(reason) { <p class="danger" role="alert">{reason.message}</p> }
+}
+
+view Report(search: Search) {
+  <div class="report">
+    <p id="search-outcome" role="status">{outcome(search)}</p>
+    <p id="search-method">{method(search)}</p>
+  </div>
+}
+
+fn outcome(search: Search) -> Text {
+  tried = "The dragon tried {search.tried.with_noun("handful", "handfuls")}"
+  if search.finds.is_empty() { "{tried}, and nothing scored." } else { "{tried}." }
+}
+
+// It's all told from the search, since the form and the tune may have changed.
+fn method(search: Search) -> Text {
+  (request, subject) = (search.request, search.subject)
+  range = "from {request.from.with_commas()} to {request.to.with_commas()}"
+  handfuls = match request.kind {
+    :any_handful => "All handfuls {range}"
+    :odd => "Odd handfuls {range}"
+    :coprime => "Handfuls {range} that share no factor with a pile's size"
+  }
+
+  sizes = subject.sizes.map(size => "{size}").join("-")
+  phrases = request.phrases.with_noun("phrase", "phrases")
+  start = if subject.start.is_zero() {
+    "an empty hoard"
+  } else {
+    "a count of {shortened(subject.start)}"
+  }
+
+  "{handfuls}, with piles of {sizes}. Heard for {phrases} of the {subject.part.name}, from {start}. Scale: {subject.scale.label}."
+}
+
+view FindCard(find: Find, part: Part) {
+  live pitches = find.phrases.flat_map(phrase => phrase.line.map(note => note.pitch))
+  live is_yours = find.handful == session.tune.handful
+
+  <button class="plain trial find" aria-current={@is_yours}>
+    <span class="title">
+      <Icon name={icons.play}/>
+      <span class="name">"Handful of {find.handful.with_commas()}"</span>
+      if @is_yours { <span class="badge primary">"Yours"</span> }
+    </span>
+    <b class="mark"><span class="sr-only">"Score "</span>{find.score}</b>
+    <span class="phrases">
+      for index, phrase in find.phrases key index {
+        <span class="phrase" class.weakest={phrase.score == find.score}>
+          <Contour line={phrase.line} part={part} pitches={@pitches}/>
+          <small><span class="sr-only">"Phrase {index + 1}: "</span>{phrase.score}</small>
+        </span>
+      }
+    </span>
+  </button>
+}
