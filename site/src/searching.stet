@@ -10,6 +10,7 @@ const worker_batch = 40
 const page_batch = 3
 
 pub var latest: Search? = none
+pub live is_running = run.running
 
 // A refusal leaves the earlier search alone.
 pub fn begin(request: Request) {
@@ -17,6 +18,8 @@ pub fn begin(request: Request) {
   @latest = search
   run()
 }
+
+pub fn stop() { run.stop() }
 
 action run() {
   restart if running

@@ -7,8 +7,12 @@ p { margin: 0 }
 .asking button { align-self: end; justify-self: stretch; margin: 0 }
 .asking button :global(svg) { color: var(--gold) }
 
-.report { padding-top: 0.75rem; border-top: 1px solid var(--edge) }
-#search-outcome { font-weight: 600 }
+.report { padding-top: 0.75rem; border-top: 1px solid var(--edge); outline: none }
+.progress { display: grid; grid-template: "words bar stop" / 17rem minmax(0, 1fr) auto; align-items: center; gap: 0 0.75rem }
+.progress progress { grid-area: bar; width: 100% }
+.progress button { grid-area: stop }
+#search-progress { grid-area: words; font-variant-numeric: tabular-nums }
+#search-progress, #search-outcome { font-weight: 600 }
 #search-method { color: var(--muted-foreground); font-size: 0.85rem }
 
 .finds { display: grid; grid-template-columns: repeat(auto-fill, minmax(min(24rem, 100%), 1fr)); gap: 0.6rem; margin: 0; padding: 0; list-style: none }
@@ -25,4 +29,5 @@ p { margin: 0 }
 @media (max-width: 44rem) {
   .asking { grid-template-columns: repeat(2, minmax(0, 1fr)) }
   .kind { grid-column: 1 / -1 }
+  .progress { grid-template: "words stop" "bar stop" / minmax(0, 1fr) auto; margin-bottom: 0.4rem }
 }

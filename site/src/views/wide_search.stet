@@ -71,15 +71,40 @@ view Asking() {
 }
 
 view Report(search: Search) {
-  <div class="report">
-    <p id="search-outcome" role="status">{outcome(search)}</p>
+  // It takes the focus when Stop goes away.
+  <div class="report" tabindex="-1">
+    if searching.is_running { <Progress search={search}/> }
+    <p id="search-outcome" role="status">
+      if not searching.is_running { {outcome(search)} }
+    </p>
     <p id="search-method">{method(search)}</p>
   </div>
 }
 
+view Progress(search: Search) {
+  <div class="progress">
+    <p id="search-progress">
+      "Tried {search.tried.with_commas()} of {search.handfuls.size.with_commas()}"
+      if search.last_tried() is some(last) { ", up to {last.with_commas()}" }
+    </p>
+    <progress
+      aria-label="Handfuls tried"
+      max={search.handfuls.size}
+      value={search.tried}
+    ></progress>
+    <button class="small" on.click={searching.stop()}><Icon name={icons.square}/>"Stop"</button>
+  </div>
+}
+
 fn outcome(search: Search) -> Text {
-  tried = "The dragon tried {search.tried.with_noun("handful", "handfuls")}"
-  if search.finds.is_empty() { "{tried}, and nothing scored." } else { "{tried}." }
+  last = search.last_tried() else return "The dragon stopped before it had tried a handful."
+  tried = if search.is_finished() {
+    "tried {search.tried.with_noun("handful", "handfuls")}"
+  } else {
+    "stopped after a handful of {last.with_commas()}. It tried {search.tried.with_commas()} of {search.handfuls.size.with_commas()}"
+  }
+
+  "The dragon {tried}{if search.finds.is_empty() { ", and nothing scored" } else { "" }}."
 }
 
 // It's all told from the search, since the form and the tune may have changed.

@@ -1,5 +1,5 @@
-import test_tabs { BrowserTab, css, open_tab, role, wait }
-import ../helpers { FakeSpeaker, text_of }
+import test_tabs { BrowserTab, css, open_tab, wait }
+import ../helpers { FakeSpeaker, heard, text_of }
 import ../speaker { Speaker }
 
 with test_tabs, Speaker = FakeSpeaker {}
@@ -120,4 +120,53 @@ test "a search isn't in the link, and isn't a step for Undo" {
   expect tab.address() == "/" and tab.is_disabled("Undo")
   tab.reload()
   expect tab.count(css(".report, .find")) == 0
+}
+
+// In a test, a worker takes 10ms over each batch of 40.
+fn begin_long_search(tab: BrowserTab) {
+  ask(tab, "1", "9,999", kind: :any_handful)
+  wait(105ms)
+}
+
+test "it shows how far it has got, and Stop leaves the finds of a search that ends there" {
+  tab = open_tab("/")
+  tab.click("Play")
+  begin_long_search(tab)
+  expect text_of(tab, "#search-progress") == "Tried 400 of 9,999, up to 400" and said(tab) == ""
+  expect tab.count(css(".find")) == 12
+  wait(200ms)
+  tab.click("Stop")
+  wait(600ms)
+  expect said(tab) == "The dragon stopped after a handful of 1,200. It tried 1,200 of 9,999."
+  expect not tab.is_visible("Stop") and tab.is_focused(css(".report"))
+  expect heard().size == 5 and text_of(tab, "#total") == "45"
+
+  stopped = text_of(tab, ".find")
+  ask(tab, "1", "1,200", kind: :any_handful)
+  wait(1s)
+  expect said(tab) == "The dragon tried 1,200 handfuls." and text_of(tab, ".find") == stopped
+}
+
+test "the last handful that Stop names is one that was tried, if any was" {
+  tab = open_tab("/")
+  tab.click("Search")
+  tab.click("Stop")
+  wait(100ms)
+  expect said(tab) == "The dragon stopped before it had tried a handful." and finds(tab) == ""
+  ask(tab, "100", "999")
+  wait(15ms)
+  tab.click("Stop")
+  expect said(tab) == "The dragon stopped after a handful of 179. It tried 40 of 450."
+}
+
+test "a running search outlasts a refusal, but nothing of it outlasts a new search" {
+  tab = open_tab("/")
+  begin_long_search(tab)
+  ask(tab, "10", "5")
+  wait(10ms)
+  expect text_of(tab, "#search-progress") == "Tried 440 of 9,999, up to 440"
+  ask(tab, "135", "135")
+  expect finds(tab) == ""
+  wait(1s)
+  expect finds(tab) == "135 (59)" and said(tab) == "The dragon tried 1 handful."
 }
