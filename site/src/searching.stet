@@ -1,7 +1,7 @@
 // The latest wide search, and the work of moving it along.
 import worker
 import ./request { Request }
-import ./search { Search }
+import ./search { Find, Search }
 import ./session
 
 // The page hears how far a search has got after each batch. With no worker, a batch holds up the
@@ -11,6 +11,14 @@ const page_batch = 3
 
 pub var latest: Search? = none
 pub live is_running = run.running
+pub live is_out_of_date = @latest is some(search) and not search.is_good_for(session.tune)
+
+// This watches the tune itself, so it doesn't matter what changed it.
+task stop_when_out_of_date {
+  run while @is_out_of_date
+
+  stop()
+}
 
 // A refusal leaves the earlier search alone.
 pub fn begin(request: Request) {
@@ -20,6 +28,10 @@ pub fn begin(request: Request) {
 }
 
 pub fn stop() { run.stop() }
+
+pub fn play(find: Find) {
+  if @latest?.to_play(find, session.tune) is some(chosen) { session.play_from_start(chosen) }
+}
 
 action run() {
   restart if running

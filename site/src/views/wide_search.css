@@ -20,6 +20,7 @@ p { margin: 0 }
 .finds li { margin: 0 }
 .find { grid-template: "title mark" 1.5rem "line line" auto / 1fr auto; align-items: center }
 .find[aria-current="true"] { border-color: var(--gold); border-style: dashed }
+.find[aria-disabled="true"] { border-color: var(--edge); opacity: 0.45; cursor: not-allowed }
 
 .phrases { grid-area: line; display: grid; grid-auto-flow: column; grid-auto-columns: minmax(0, 1fr); gap: 0.4rem }
 .phrase { display: grid; grid-template: 2.6rem auto / minmax(0, 1fr); gap: 0.2rem }

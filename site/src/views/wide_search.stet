@@ -22,6 +22,11 @@ pub view WideSearch() {
     <Asking/>
     if searching.latest is some(search) {
       <Report search={search}/>
+      if searching.is_out_of_date {
+        <p class="alert warning" id="out-of-date" role="status">
+          "This search is out of date, since the piles, the scale, the starting count or the voice that's judged has changed. Search again, or bring those settings back to play its finds."
+        </p>
+      }
       <ol class="finds">
         for find in search.finds {
           <li><FindCard find={find} part={search.subject.part}/></li>
@@ -132,7 +137,12 @@ view FindCard(find: Find, part: Part) {
   live pitches = find.phrases.flat_map(phrase => phrase.line.map(note => note.pitch))
   live is_yours = find.handful == session.tune.handful
 
-  <button class="plain trial find" aria-current={@is_yours}>
+  <button
+    class="plain trial find"
+    aria-current={@is_yours}
+    aria-disabled={searching.is_out_of_date}
+    on.click={searching.play(find)}
+  >
     <span class="title">
       <Icon name={icons.play}/>
       <span class="name">"Handful of {find.handful.with_commas()}"</span>

@@ -1,5 +1,7 @@
 import test_tabs { BrowserTab, css, open_tab, wait }
-import ../helpers { FakeSpeaker, heard, text_of }
+import ../helpers { FakeSpeaker, add_handfuls, heard, struck_pitches, text_of }
+import ../music { Note }
+import ../rating { rate }
 import ../speaker { Speaker }
 
 with test_tabs, Speaker = FakeSpeaker {}
@@ -169,4 +171,150 @@ test "a running search outlasts a refusal, but nothing of it outlasts a new sear
   expect finds(tab) == ""
   wait(1s)
   expect finds(tab) == "135 (59)" and said(tab) == "The dragon tried 1 handful."
+}
+
+fn press(tab: BrowserTab, handful: Str) {
+  tab.click(css(".find .name", text: "Handful of {handful}"))
+}
+
+fn enter(tab: BrowserTab, field: Str, text: Str) {
+  tab.type(field, text)
+  tab.press_in(field, "enter")
+}
+
+test "a find plays from the start, the finds stay, and one Undo brings back the tune and count" {
+  tab = searched_tab()
+  add_handfuls(tab, 10)
+  tab.type("Key", "D")
+  press(tab, "135")
+  wait(100ms)
+  for total in ["135", "270", "405", "540"] {
+    expect text_of(tab, "#total") == total
+    wait(200ms)
+  }
+
+  // These are A5, E5, A5 and E5.
+  expect struck_pitches(heard()[10..14], :melody) == [81, 76, 81, 76]
+  expect finds(tab) == first_finds and yours(tab) == "Handful of 135 | Yours"
+  tab.click("Undo")
+  expect tab.value("Number of coins in a handful") == "9" and text_of(tab, "#total") == "90"
+  expect tab.value("Key") == "d" and yours(tab) == "Handful of 9 | Yours"
+}
+
+test "a find's scores and drawings are those of what it plays, in all four phrases" {
+  set_time_limit(2m)
+  (song, part, rank) = each(("Caravan", Part.melody, 7), ("Past a googol", Part.harmony, 2))
+  tab = open_tab("/")
+  tab.click(song)
+  tab.click("Pause")
+  if part == :harmony { tab.click("Melody") }
+  ask(tab, "1", "99")
+  wait(100ms)
+  tab.type("Key", "F♯")
+  tab.type("Tempo", "600")
+  card = ".finds li:nth-child({rank})"
+  earlier = heard().size
+  tab.click(css("{card} button"))
+  wait(25.6s)
+
+  var scores = List<Int>()
+  for phrase, beats in heard()[earlier..earlier + 256].chunks(64) {
+    var line = List<Note>()
+    for i, beat in beats {
+      if beat.note_for(part) is some(note) and (note.is_struck or i == 0) { line.push(note) }
+    }
+
+    scores.push(rate(line).score)
+    shown = "{card} .phrase:nth-child({phrase + 1})"
+    expect text_of(tab, shown) == "Phrase {phrase + 1}: {rate(line).score}"
+
+    // It's drawn in C, which is 6 semitones lower.
+    expect tab.attribute(css("{shown} polyline"), "points")
+      == List.filled_by(line.size, i => "{i},{6 - line[i].pitch}").join(" ")
+  }
+
+  expect scores.min().map(weakest => "Score {weakest}") == text_of(tab, "{card} .mark")
+}
+
+fn is_out_of_date(tab: BrowserTab) -> Bool {
+  is_marked = tab.is_visible(css("#out-of-date"))
+  expect tab.count(css(".find[aria-disabled=true]")) == if is_marked { 12 } else { 0 }
+  is_marked
+}
+
+test "finds that are out of date can't be played until the settings are back" {
+  tab = searched_tab()
+  enter(tab, "Number of coins in a stack", "5")
+  expect is_out_of_date(tab) and finds(tab) == first_finds
+  address = tab.address()
+  press(tab, "135")
+  expect tab.address() == address and tab.is_visible("Play") and text_of(tab, "#total") == "0"
+  tab.click("Undo")
+  expect not is_out_of_date(tab)
+  press(tab, "135")
+  expect tab.value("Number of coins in a handful") == "135" and tab.is_visible("Pause")
+}
+
+test "any change to what a search belongs to stops it, and Undo doesn't set it going again" {
+  tab = open_tab("/")
+  wait(50ms)
+  begin_long_search(tab)
+  match each(0..9) {
+    0 => tab.click("Caravan")
+    1 => enter(tab, "Jump to any count", "1,000")
+    2 => tab.click("Melody")
+    3 => tab.click("Add a pile")
+    4 => tab.click("More bags in a chest")
+    5 => tab.type("Scale", "Hijaz")
+    6 => tab.click("vaults for the melody")
+    7 => tab.click("Hold repeats in the melody")
+    else => tab.click(css(".picks li:nth-child(1) button"))
+  }
+
+  expect is_out_of_date(tab) and not tab.is_visible("Stop")
+  tab.click("Undo")
+  wait(100ms)
+  expect not is_out_of_date(tab)
+  expect said(tab) == "The dragon stopped after a handful of 400. It tried 400 of 9,999."
+  tab.click("Redo")
+  expect is_out_of_date(tab)
+}
+
+test "a search goes on through counting, a find, and changes to anything else" {
+  tab = open_tab("/")
+  begin_long_search(tab)
+  for control in ["Add one handful", "More coins in a handful", "Drums", "Bass", "Undo"] {
+    tab.click(control)
+  }
+
+  for control in ["coins for the harmony", "Hold repeats in the bass", "Back to the start"] {
+    tab.click(control)
+  }
+
+  tab.type("Key", "D")
+  tab.type("Tempo", "60")
+  tab.click(css(".finds li:nth-child(1) button"))
+  wait(100ms)
+  expect text_of(tab, "#search-progress") == "Tried 800 of 9,999, up to 800"
+  expect not is_out_of_date(tab)
+}
+
+test "a voice's piles can be put back one by one" {
+  tab = searched_tab()
+  tab.click("All piles for the melody")
+  for pile in ["coins", "stacks", "bags", "chests", "carts", "vaults"] {
+    expect is_out_of_date(tab)
+    tab.click("{pile} for the melody")
+  }
+
+  expect not is_out_of_date(tab)
+}
+
+test "a new search is of the tune that's open, and isn't out of date" {
+  tab = searched_tab()
+  tab.click("Past a googol")
+  ask(tab, "1,001", "1,399")
+  wait(100ms)
+  expect finds(tab).starts_with("1,279 (69), 1,343 (51), 1,217 (50), ") and not is_out_of_date(tab)
+  expect said(tab) == "The dragon tried 200 handfuls."
 }
