@@ -57,6 +57,10 @@ pub view Help() {
       "A repeat is a figure of {figure_notes} notes whose shape has been heard before, on any step of the scale. A leap is wider than a fourth. The score is the share of repeats times the share of moves that aren't leaps, or 0 with fewer than {fewest_pitches} different notes."
     </p>
     <p>
+      <b>"A wide search. "</b>
+      "The dragon tries a range of handfuls with your piles, and hears up to four phrases of each from your starting count, in the highest voice that's on. A handful scores as its weakest phrase. The best twelve are shown, and of those with the same notes, only the smallest. Playing a find changes just the handful. The finds are out of date if you change the piles, the scale, the starting count or the voice that's judged, until you change them back."
+    </p>
+    <p>
       <b>"Something to try. "</b>
       "Pick an odd handful that's one more or one less than a whole chest or cart. The low piles then drift slowly against the high ones."
     </p>

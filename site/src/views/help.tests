@@ -17,6 +17,12 @@ test "the keys do what the help says" {
   expect not tab.is_visible(role(:dialog))
 }
 
+test "the help explains the wide search" {
+  tab = open_sevens()
+  tab.click("How it works")
+  expect tab.has_text(role(:dialog), "A handful scores as its weakest phrase.")
+}
+
 test "a comma that's typed in a count doesn't take a handful back" {
   tab = open_sevens()
   tab.press(".")
