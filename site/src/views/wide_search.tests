@@ -318,3 +318,17 @@ test "a new search is of the tune that's open, and isn't out of date" {
   expect finds(tab).starts_with("1,279 (69), 1,343 (51), 1,217 (50), ") and not is_out_of_date(tab)
   expect said(tab) == "The dragon tried 200 handfuls."
 }
+
+test "the form, the progress and the finds all fit a narrow window" {
+  set_time_limit(2m)
+  tab = open_tab("/")
+  ask(tab, "1,001", "9,999", kind: :coprime)
+  wait(305ms)
+  expect tab.is_visible("Stop") and tab.count(css(".find")) == 12
+  for width in [320, 390, 710, 1100] {
+    tab.resize(width, 800)
+    for box in ["html", ".wide-search", ".asking", ".progress", ".finds li:first-child button"] {
+      expect not tab.overflows_horizontally(css(box))
+    }
+  }
+}
