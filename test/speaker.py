@@ -4,23 +4,15 @@
 A page test can't do this, since it only sees what a fake speaker is given. What's expected here is
 worked out from the total by plain division.
 """
-import http.server
 import json
 import math
-import os
-import queue
 import random
-import shutil
-import subprocess
-import tempfile
-import threading
 import unittest
 from pathlib import Path
 
-SITE = Path(os.environ["SITE"])
+from shared.chromium import report_from
+
 LISTENER = Path(__file__).parent / "speaker" / "listener.js"
-CHROMIUM = (os.environ.get("CHROME") or os.environ.get("CHROME_PATH")
-            or next(filter(None, map(shutil.which, ["chromium", "chrome", "google-chrome"]))))
 
 # An instrument is known by the length of its sound, in milliseconds. A voice has the pitch that
 # it's made at, and the pitch of each of its steps in D major pentatonic.
@@ -88,51 +80,8 @@ def listen(*steps):
 def listen_and_watch(*steps):
     """Takes the steps that listener.js describes. Returns the sounds that they led to, and what the
     page showed after each."""
-    reports = queue.Queue()
-
-    class Handler(http.server.SimpleHTTPRequestHandler):
-        def __init__(self, *arguments):
-            super().__init__(*arguments, directory=SITE)
-
-        def do_GET(self):
-            if self.path == "/listener.js":
-                self.reply("text/javascript", f"const steps = {json.dumps(steps)}\n"
-                           + LISTENER.read_text("utf-8"))
-            elif self.path.startswith("/?"):
-                page = (SITE / "index.html").read_text("utf-8")
-                self.reply("text/html", page.replace(
-                    "<title>", '<script src="/listener.js"></script><title>', 1))
-            else:
-                super().do_GET()
-
-        def do_POST(self):
-            reports.put(json.loads(self.rfile.read(int(self.headers["Content-Length"]))))
-
-        def reply(self, kind, text):
-            self.send_response(200)
-            self.send_header("Content-Type", f"{kind}; charset=utf-8")
-            self.end_headers()
-            self.wfile.write(text.encode())
-
-        def log_message(self, *_):
-            pass
-
-    with http.server.ThreadingHTTPServer(("127.0.0.1", 0), Handler) as server, \
-            tempfile.TemporaryDirectory(ignore_cleanup_errors=True) as profile:
-        threading.Thread(target=server.serve_forever, daemon=True).start()
-        # Chromium's sandbox can't start as root, and it loads nothing but this site.
-        browser = subprocess.Popen(
-            [CHROMIUM, "--headless", "--no-sandbox", "--disable-background-networking",
-             f"--user-data-dir={profile}", f"http://127.0.0.1:{server.server_port}/?tune={LINK}"],
-            stderr=subprocess.DEVNULL)
-        try:
-            report = reports.get(timeout=120)
-        finally:
-            browser.terminate()
-            browser.wait()
-            server.shutdown()
-
-    assert "error" not in report, report["error"]
+    script = f"const steps = {json.dumps(steps)}\n" + LISTENER.read_text("utf-8")
+    report = report_from(script, LINK)
     assert all(sound["is_audible"] for sound in report["sounds"]), "a sound couldn't be heard"
     return report["sounds"], report["places"]
 
@@ -239,6 +188,13 @@ class RealSpeaker(unittest.TestCase):
                                  f"at {total}, after {steps[max(number - 2, 0):number + 1]}")
                 ringing, beats = total, beats + 1
         self.assertGreater(beats, 200)
+
+    def test_with_no_worker_a_wide_search_goes_on_between_the_beats(self):
+        sounds, places = listen_and_watch(
+            ["click", "Play"], ["click", "Search"], ["wait", 120], ["wait", 330])
+        self.assertEqual([place["searched"] for place in places[-2:]],
+                         ["", "The dragon tried 500 handfuls."])
+        self.assertEqual(beats_of(sounds), expected_run(0, 5))
 
 
 unittest.main()

@@ -77,7 +77,11 @@ function describe({ source, start, sent, step }) {
 
 function place() {
   const text = selector => document.querySelector(selector).textContent
-  return { total: text("#total").replaceAll(",", ""), is_playing: text(".play") == "Pause" }
+  return {
+    total: text("#total").replaceAll(",", ""),
+    is_playing: text(".play") == "Pause",
+    searched: document.querySelector("#search-outcome")?.textContent,
+  }
 }
 
 const actions = {
