@@ -1,4 +1,6 @@
 import big { Integer }
+import ./music { Note }
+import ./rating { rate }
 import ./request { Kind }
 import ./songbook { songs }
 import ./tune { Part, Voice }
@@ -85,8 +87,8 @@ test "there has to be a handful to try, and a voice to hear" {
 test "a find changes only the handful, and can't be played with other piles" {
   search = searched(pocket_money, Request { ..odd_to_999, to: 3 })
   open = Tune { ..pocket_money, key: :d, tempo: 60, bass: Voice { is_on: false } }
-  expect search.to_play(search.finds[1], open) == Tune { ..open, handful: 3 }
-  expect search.to_play(search.finds[1], Tune { ..open, sizes: [5, 2, 3, 3, 3] }) is none
+  expect search.finds[1].to_play(open) == Tune { ..open, handful: 3 }
+  expect search.finds[1].to_play(Tune { ..open, sizes: [5, 2, 3, 3, 3] }) is none
 }
 
 // The rest is a slow model, from the rules in README.md. It gets its notes by plain division, in

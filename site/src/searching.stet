@@ -1,7 +1,8 @@
 // The latest wide search, and the work of moving it along.
 import worker
+import ./find { Find }
 import ./request { Request }
-import ./search { Find, Search }
+import ./search { Search }
 import ./session
 
 // The page hears how far a search has got after each batch. With no worker, a batch holds up the
@@ -30,7 +31,7 @@ pub fn begin(request: Request) {
 pub fn stop() { run.stop() }
 
 pub fn play(find: Find) {
-  if @latest?.to_play(find, session.tune) is some(chosen) { session.play_from_start(chosen) }
+  if find.to_play(session.tune) is some(chosen) { session.play_from_start(chosen) }
 }
 
 action run() {

@@ -1,13 +1,13 @@
 // The wide search: a form that asks for one, and a card for each find.
 import icons { Icon }
+import ../find { Find }
 import ../playhead { phrase_beats }
 import ../request { Kind, PhraseCount, Refusal, Request }
-import ../search { Find, Search }
+import ../search { Search }
 import ../searching
 import ../session
 import ../subject { most_phrases }
 import ../survey { lead_part }
-import ../tune { Part }
 import ../words { shortened }
 import ./contour { Contour }
 
@@ -28,8 +28,8 @@ pub view WideSearch() {
         </p>
       }
       <ol class="finds">
-        for find in search.finds {
-          <li><FindCard find={find} part={search.subject.part}/></li>
+        for find in search.finds key find.handful {
+          <li><FindCard find={find}/></li>
         }
       </ol>
     }
@@ -133,8 +133,8 @@ fn method(search: Search) -> Text {
   "{handfuls}, with piles of {sizes}. Heard for {phrases} of the {subject.part.name}, from {start}. Scale: {subject.scale.label}."
 }
 
-view FindCard(find: Find, part: Part) {
-  live pitches = find.phrases.flat_map(phrase => phrase.line.map(note => note.pitch))
+view FindCard(find: Find) {
+  live pitches = find.pitches().flat_map(line => line)
   live is_yours = find.handful == session.tune.handful
 
   <button
@@ -152,7 +152,7 @@ view FindCard(find: Find, part: Part) {
     <span class="phrases">
       for index, phrase in find.phrases key index {
         <span class="phrase" class.weakest={phrase.score == find.score}>
-          <Contour line={phrase.line} part={part} pitches={@pitches}/>
+          <Contour line={phrase.line} part={find.subject.part} pitches={@pitches}/>
           <small><span class="sr-only">"Phrase {index + 1}: "</span>{phrase.score}</small>
         </span>
       }

@@ -3,6 +3,7 @@ import ../helpers { FakeSpeaker, add_handfuls, heard, struck_pitches, text_of }
 import ../music { Note }
 import ../rating { rate }
 import ../speaker { Speaker }
+import ../tune { Part }
 
 with test_tabs, Speaker = FakeSpeaker {}
 

@@ -1,0 +1,67 @@
+// What the wide search hears of one handful.
+import ./music { Note }
+import ./rating { Percent, rate }
+import ./request { PhraseCount }
+import ./subject { Subject, most_phrases }
+import ./tally { Handful }
+import ./tune { Tune }
+
+pub data Phrase { line: List<Note>, score: Percent }
+
+pub type Find {
+  pub readonly subject: Subject,
+  pub readonly handful: Handful,
+  pub readonly phrases: List<Phrase>,
+  pub readonly score: Percent,
+}
+  // Each phrase is this handful's own, and is scored by itself.
+  claim @phrases.size <= most_phrases and every index, phrase in @phrases {
+    phrase.line == @subject.line(@handful, index) and phrase.score == rate(phrase.line).score
+  }
+  // The score is that of the weakest.
+  claim every phrase in @phrases { @score <= phrase.score }
+  claim any phrase in @phrases { @score == phrase.score }
+
+pub spec fn Find.is_of(self, subject: Subject, count: PhraseCount) -> Bool {
+  @subject == subject and @phrases.size == count
+}
+
+// It gives up at the first phrase that doesn't beat the score, which for most is the very first.
+pub fn Find.hear(
+  subject: Subject,
+  count: PhraseCount,
+  handful: Handful,
+  to_beat: Percent,
+) -> Find? {
+  claim if result is some(find) {
+    find.is_of(subject, count) and find.handful == handful and find.score > to_beat
+  } else {
+    every find: Find {
+      if find.is_of(subject, count) and find.handful == handful { find.score <= to_beat }
+    }
+  }
+
+  var phrases = List<Phrase>(), weakest: Percent = 100
+  for index in 0..count {
+    line = subject.line(handful, index)
+    score = rate(line).score
+    if score <= to_beat { return none }
+    phrases.push(Phrase { line, score })
+    weakest = min(weakest, score)
+  }
+
+  Find { subject: copy subject, handful, phrases, score: weakest }
+}
+
+pub fn Find.pitches(self) -> List<List<Int>> {
+  @phrases.map(phrase => phrase.line.map(note => note.pitch))
+}
+
+// The tune to play when a find is chosen, or none if it's out of date.
+pub fn Find.to_play(self, open: Tune) -> Tune? {
+  claim (result is none) == (Subject.of(open) != @subject)
+  claim if result is some(chosen) { chosen == Tune { ..open, handful: @handful } }
+
+  if Subject.of(open) != @subject { return none }
+  Tune { ..open, handful: @handful }
+}
