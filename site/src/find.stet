@@ -3,6 +3,7 @@ import ./music { Note }
 import ./rating { Percent, rate }
 import ./request { PhraseCount }
 import ./subject { Subject, most_phrases }
+import ./survey { line_after }
 import ./tally { Handful }
 import ./tune { Tune }
 
@@ -16,7 +17,10 @@ pub type Find {
 }
   // Each phrase is this handful's own, and is scored by itself.
   claim @phrases.size <= most_phrases and every index, phrase in @phrases {
-    phrase.line == @subject.line(@handful, index) and phrase.score == rate(phrase.line).score
+    @subject.line(@handful, index) returns _
+      and phrase.line == @subject.line(@handful, index)
+      and rate(@subject.line(@handful, index)) returns _
+      and phrase.score == rate(@subject.line(@handful, index)).score
   }
   // The score is that of the weakest.
   claim every phrase in @phrases { @score <= phrase.score }
@@ -64,4 +68,19 @@ pub fn Find.to_play(self, open: Tune) -> Tune? {
 
   if Subject.of(open) != @subject { return none }
   Tune { ..open, handful: @handful }
+}
+
+// A find that can be played has the scores of the notes that it then plays, in every phrase heard.
+pub proof fn Find.plays_as_scored(self, open: Tune, chosen: Tune, index: Int) {
+  require @to_play(open) == chosen and 0 <= index < @phrases.size
+  claim if line_after(chosen, chosen.start.add_int(index * 64 * chosen.handful)) returns played
+      and rate(played) returns rating {
+    rating.score == @phrases[index].score
+  }
+
+  prove Subject.of(chosen) == @subject and chosen.handful == @handful
+  prove @phrases[index].line == @subject.line(chosen.handful, index)
+  prove @phrases[index].score == rate(@subject.line(chosen.handful, index)).score
+
+  @subject.is_rated_as_played(chosen, index)
 }

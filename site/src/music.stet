@@ -63,6 +63,48 @@ pub proof fn jumping_sounds_like_counting(tune: Tune, counted: Tally) {
   same_count_same_tally(tune.tally_at(counted.piles.total), counted)
 }
 
+// Whether two tunes have all the same settings for this voice, apart from the key.
+pub spec fn share_voice(a: Tune, b: Tune, part: Part) -> Bool {
+  a.sizes == b.sizes
+    and a.handful == b.handful
+    and a.scale == b.scale
+    and a.voice(part).is_on
+    and b.voice(part).is_on
+    and a.voice(part).holds == b.voice(part).holds
+    and every level in 0..=a.sizes.size {
+      a.voice(part).follows[level] == b.voice(part).follows[level]
+    }
+}
+
+pub spec fn is_transposed(a: Note, b: Note, shift: Int) -> Bool {
+  b.step == a.step and b.is_struck == a.is_struck and b.pitch == a.pitch + shift
+}
+
+pub spec fn Beat.is_transposed_in(self, other: Beat, part: Part, shift: Int) -> Bool {
+  @has_one_note_a_voice()
+    and other.has_one_note_a_voice()
+    and @note_for(part) is some(a)
+    and other.note_for(part) is some(b)
+    and is_transposed(a, b, shift)
+}
+
+// The key moves a voice's notes, and the drums and the other voices make no difference to them.
+pub proof fn voice_stands_alone(a: Tune, b: Tune, part: Part, tally: Tally) {
+  require share_voice(a, b, part) and tally.piles.sizes == a.sizes
+  claim beat_of(a, tally).is_transposed_in(beat_of(b, tally), part, b.key.shift - a.key.shift)
+
+  prove digit_sum(a.voice(part), tally.piles) == digit_sum(b.voice(part), tally.piles)
+
+  if tally.before is some(before) {
+    prove digit_sum(a.voice(part), before) == digit_sum(b.voice(part), before)
+  }
+
+  prove beat_of(a, tally).note_for(part) == note_of(a, part, tally)
+  prove beat_of(b, tally).note_for(part) == note_of(b, part, tally)
+  prove note_of(a, part, tally).step == note_of(b, part, tally).step
+  prove note_of(a, part, tally).pitch - a.key.shift == note_of(b, part, tally).pitch - b.key.shift
+}
+
 fn strikes_of(tally: Tally) -> List<Drum> {
   Drum.all.filter(drum => tally.carries.get(Int(drum)) == true)
 }
@@ -70,6 +112,7 @@ fn strikes_of(tally: Tally) -> List<Drum> {
 fn note_of(tune: Tune, part: Part, tally: Tally) -> Note {
   // However large the hoard, a voice stays in its range.
   claim 0 <= result.pitch - (part.lowest_pitch + tune.key.shift) <= 12 * part.octaves
+  claim result.pitch == part.lowest_pitch + tune.key.shift + height_of(tune.scale, result.step)
 
   (voice, scale) = (tune.voice(part), tune.scale.semitones)
   highest = scale.size * part.octaves
@@ -82,6 +125,15 @@ fn note_of(tune: Tune, part: Part, tally: Tally) -> Note {
     and not before.total.is_zero()
     and step_of(voice, before, highest) == step
   Note { part, step, pitch, is_struck: not is_held }
+}
+
+// How many semitones a step of the scale is above its lowest note.
+pub spec fn height_of(scale: Scale, step: Int) -> Int {
+  opaque
+
+  require step >= 0
+
+  step / scale.semitones.size * 12 + scale.semitones[step % scale.semitones.size]
 }
 
 // All the pitches that a voice can sing, from its lowest up.

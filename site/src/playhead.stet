@@ -1,9 +1,9 @@
 // Where the dragon has got to in a tune. The beats come in phrases, and the score shows one at a
 // time.
-import ./music { Beat, beat_of }
+import ./music { Beat, beat_of, share_voice, voice_stands_alone }
 import ./piles { Count }
 import ./tally { Tally, same_count_same_tally }
-import ./tune { Tune }
+import ./tune { Part, Tune }
 
 pub const phrase_beats = 64
 
@@ -47,6 +47,15 @@ pub proof fn same_notes_at_any_tempo(a: Tune, b: Tune, origin: Count) {
   } by {
     same_count_same_tally(tallies_after(a, origin)[beat], tallies_after(b, origin)[beat])
   }
+}
+
+pub proof fn same_beat_in_any_key(a: Tune, b: Tune, part: Part, origin: Count, at: Int) {
+  require share_voice(a, b, part) and 0 <= at < phrase_beats
+  claim phrase_after(a, origin)[at]
+    .is_transposed_in(phrase_after(b, origin)[at], part, b.key.shift - a.key.shift)
+
+  same_count_same_tally(tallies_after(a, origin)[at], tallies_after(b, origin)[at])
+  voice_stands_alone(a, b, part, tallies_after(a, origin)[at])
 }
 
 fn tallies_after(tune: Tune, origin: Count) -> List<Tally> {

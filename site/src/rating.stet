@@ -49,6 +49,29 @@ pub proof fn smoother_is_no_worse(
   claim score_of(more, fewer) >= score_of(repetition, leaps)
 }
 
+// A line has the same rating in any key.
+pub proof fn rated_by_shape(a: [Note], b: [Note], shift: Int) {
+  require a.size == b.size and -12 <= shift <= 12
+  require every at in 0..a.size {
+    b[at].step == a[at].step and b[at].pitch == a[at].pitch + shift
+  }
+
+  claim rate(a) == rate(b)
+
+  (lower, higher) = (a.map(note => note.pitch), b.map(note => note.pitch))
+  prove a.map(note => note.step) == b.map(note => note.step)
+  prove gaps(lower) == gaps(higher)
+  no_fewer_pitches(lower, higher, shift)
+  no_fewer_pitches(higher, lower, -shift)
+}
+
+proof fn no_fewer_pitches(a: [Int], b: [Int], shift: Int) {
+  require a.size == b.size and every at in 0..a.size { b[at] == a[at] + shift }
+  claim Set.of(a).size <= Set.of(b).size
+
+  pigeonhole(Set.of(a).keys(), pitch => pitch + shift, Set.of(b).keys())
+}
+
 fn moves(heights: [Int]) -> List<Int> {
   claim result == gaps(heights)
 

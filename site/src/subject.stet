@@ -3,7 +3,8 @@
 import ./music { Note }
 import ./piles { Count, Sizes }
 import ./playhead { phrase_beats }
-import ./survey { lead_part, line_after }
+import ./rating { rate }
+import ./survey { lead_part, line_after, same_rating_in_any_key }
 import ./tally { Handful }
 import ./tune { Part, Scale, Tune, Voice, max_piles }
 
@@ -14,6 +15,20 @@ pub data Subject { sizes: Sizes, scale: Scale, start: Count, part: Part, voice: 
 
 // There's none if every voice is off.
 pub fn Subject.of(tune: Tune) -> Subject? {
+  claim (result is none) == (lead_part(tune) is none)
+  claim if result is some(subject) {
+    subject.sizes == tune.sizes
+      and subject.scale == tune.scale
+      and subject.start == tune.start
+      and lead_part(tune) == subject.part
+      and subject.voice.is_on
+      and subject.voice.holds == tune.voice(subject.part).holds
+      and every level in 0..max_piles {
+        subject.voice.follows[level]
+          == (level <= tune.sizes.size and tune.voice(subject.part).follows[level])
+      }
+  }
+
   part = try lead_part(tune)
 
   // The page doesn't show whether a voice would follow a later pile, so nobody could put that back.
@@ -27,6 +42,24 @@ pub fn Subject.line(self, handful: Handful, phrase: Int) -> List<Note> {
   require 0 <= phrase < most_phrases
 
   line_after(@solo(handful), @start.add_int(phrase * phrase_beats * handful))
+}
+
+// Any tune with this subject has these ratings, for the phrases that it plays from its start.
+pub proof fn Subject.is_rated_as_played(self, tune: Tune, phrase: Int) {
+  require Subject.of(tune) == self and 0 <= phrase < most_phrases
+  claim if @line(tune.handful, phrase) returns heard
+      and rate(heard) returns rating
+      and line_after(tune, tune.start.add_int(phrase * 64 * tune.handful)) returns played
+      and rate(played) returns real {
+    rating == real
+  }
+
+  same_rating_in_any_key(
+    @solo(tune.handful),
+    tune,
+    @part,
+    tune.start.add_int(phrase * 64 * tune.handful),
+  )
 }
 
 fn Subject.solo(self, handful: Handful) -> Tune {
