@@ -1,6 +1,6 @@
 // What the wide search hears of one handful.
-import ./music { Note }
-import ./rating { Percent, rate }
+import ./music { Note, steps_climb }
+import ./rating { Percent, rate, rated_by_shape }
 import ./request { PhraseCount }
 import ./subject { Subject, most_phrases }
 import ./survey { line_after }
@@ -59,6 +59,41 @@ pub fn Find.hear(
 
 pub fn Find.pitches(self) -> List<List<Int>> {
   @phrases.map(phrase => phrase.line.map(note => note.pitch))
+}
+
+pub fn Find.sounds_like(self, other: Find) -> Bool {
+  claim result == have_same_notes(self, other)
+
+  @pitches() == other.pitches()
+}
+
+pub spec fn have_same_notes(a: Find, b: Find) -> Bool {
+  a.phrases.size == b.phrases.size and every index in 0..a.phrases.size {
+    a.phrases[index].line.map(note => note.pitch) == b.phrases[index].line.map(note => note.pitch)
+  }
+}
+
+// A handful is only ever heard one way.
+pub proof fn same_handful_same_find(a: Find, b: Find) {
+  require a.subject == b.subject and a.phrases.size == b.phrases.size and a.handful == b.handful
+  claim a == b
+}
+
+pub proof fn same_notes_same_score(a: Find, b: Find) {
+  require a.subject == b.subject and have_same_notes(a, b)
+  claim a.score == b.score
+
+  prove every index in 0..a.phrases.size { a.phrases[index].score == b.phrases[index].score } by {
+    (first, second) = (a.phrases[index].line, b.phrases[index].line)
+    prove first.size == second.size
+    prove every at in 0..first.size { first[at].pitch == second[at].pitch }
+    prove every at in 0..first.size { first[at].step == second[at].step } by {
+      (x, y) = (first[at].step, second[at].step)
+      if x != y { steps_climb(a.subject.scale, min(x, y), max(x, y)) }
+    }
+
+    rated_by_shape(first, second, 0)
+  }
 }
 
 // The tune to play when a find is chosen, or none if it's out of date.

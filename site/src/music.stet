@@ -46,6 +46,7 @@ pub fn beat_of(tune: Tune, tally: Tally) -> Beat {
   // It has one note, whose pitch is that step of the scale. That's struck unless it's held.
   claim result.has_one_note_a_voice()
   claim every note in result.notes { note.pitch == ladder(tune, note.part)[note.step] }
+  claim every note in result.notes { note.is_of(tune) }
   claim every note in result.notes { note.is_struck == not is_held_over(tune, note, tally) }
 
   parts = Part.all.filter(part => tune.voice(part).is_on)
@@ -112,7 +113,7 @@ fn strikes_of(tally: Tally) -> List<Drum> {
 fn note_of(tune: Tune, part: Part, tally: Tally) -> Note {
   // However large the hoard, a voice stays in its range.
   claim 0 <= result.pitch - (part.lowest_pitch + tune.key.shift) <= 12 * part.octaves
-  claim result.pitch == part.lowest_pitch + tune.key.shift + height_of(tune.scale, result.step)
+  claim result.part == part and result.is_of(tune)
 
   (voice, scale) = (tune.voice(part), tune.scale.semitones)
   highest = scale.size * part.octaves
@@ -134,6 +135,15 @@ pub spec fn height_of(scale: Scale, step: Int) -> Int {
   require step >= 0
 
   step / scale.semitones.size * 12 + scale.semitones[step % scale.semitones.size]
+}
+
+pub proof fn steps_climb(scale: Scale, lower: Int, higher: Int) {
+  require 0 <= lower < higher <= 14
+  claim height_of(scale, lower) < height_of(scale, higher) by { cases scale }
+}
+
+pub spec fn Note.is_of(self, tune: Tune) -> Bool {
+  0 <= @step <= 14 and @pitch == @part.lowest_pitch + tune.key.shift + height_of(tune.scale, @step)
 }
 
 // All the pitches that a voice can sing, from its lowest up.

@@ -20,6 +20,9 @@ pub spec fn is_after(tally: Tally, tune: Tune, origin: Count, beats: Int) -> Boo
 pub fn phrase_after(tune: Tune, origin: Count) -> List<Beat> {
   claim result.size == 64
   claim every beat in result { beat.has_one_note_a_voice() }
+  claim every beat in result {
+    every note in beat.notes { note.is_of(tune) }
+  }
 
   tallies_after(tune, origin).map(tally => beat_of(tune, tally))
 }

@@ -1,6 +1,6 @@
 // The settings that a wide search belongs to. Along with a handful, they're all that a score
 // depends on.
-import ./music { Note }
+import ./music { Note, height_of }
 import ./piles { Count, Sizes }
 import ./playhead { phrase_beats }
 import ./rating { rate }
@@ -40,6 +40,9 @@ pub fn Subject.of(tune: Tune) -> Subject? {
 // The notes that this handful begins in one phrase, in the key of C. The first phrase is 0.
 pub fn Subject.line(self, handful: Handful, phrase: Int) -> List<Note> {
   require 0 <= phrase < most_phrases
+  claim every note in result {
+    0 <= note.step <= 14 and note.pitch == @part.lowest_pitch + height_of(@scale, note.step)
+  }
 
   line_after(@solo(handful), @start.add_int(phrase * phrase_beats * handful))
 }

@@ -58,6 +58,7 @@ pub fn lead_part(tune: Tune) -> Part? {
 // counts once.
 pub fn line_after(tune: Tune, origin: Count) -> List<Note> {
   claim lead_part(tune) is none or phrase_after(tune, origin) returns _
+  claim every note in result { note.part == lead_part(tune) and note.is_of(tune) }
   claim if lead_part(tune) is some(lead) {
     result == begun(sung_by(lead, phrase_after(tune, origin)))
   } else {
