@@ -47,6 +47,9 @@ pub fn Find.hear(
 
   var phrases = List<Phrase>(), weakest: Percent = 100
   for index in 0..count {
+    invariant phrases.size == index and (index == 0 and weakest == 100 or weakest > to_beat)
+    invariant index == 0 or any phrase in phrases { weakest == phrase.score }
+
     line = subject.line(handful, index)
     score = rate(line).score
     if score <= to_beat { return none }
@@ -73,19 +76,12 @@ pub spec fn have_same_notes(a: Find, b: Find) -> Bool {
   }
 }
 
-// A handful is only ever heard one way.
-pub proof fn same_handful_same_find(a: Find, b: Find) {
-  require a.subject == b.subject and a.phrases.size == b.phrases.size and a.handful == b.handful
-  claim a == b
-}
-
 pub proof fn same_notes_same_score(a: Find, b: Find) {
   require a.subject == b.subject and have_same_notes(a, b)
   claim a.score == b.score
 
   prove every index in 0..a.phrases.size { a.phrases[index].score == b.phrases[index].score } by {
     (first, second) = (a.phrases[index].line, b.phrases[index].line)
-    prove first.size == second.size
     prove every at in 0..first.size { first[at].pitch == second[at].pitch }
     prove every at in 0..first.size { first[at].step == second[at].step } by {
       (x, y) = (first[at].step, second[at].step)
@@ -114,7 +110,6 @@ pub proof fn Find.plays_as_scored(self, open: Tune, chosen: Tune, index: Int) {
   }
 
   prove Subject.of(chosen) == @subject and chosen.handful == @handful
-  prove @phrases[index].line == @subject.line(chosen.handful, index)
   prove @phrases[index].score == rate(@subject.line(chosen.handful, index)).score
 
   @subject.is_rated_as_played(chosen, index)

@@ -139,7 +139,7 @@ pub spec fn height_of(scale: Scale, step: Int) -> Int {
 
 pub proof fn steps_climb(scale: Scale, lower: Int, higher: Int) {
   require 0 <= lower < higher <= 14
-  claim height_of(scale, lower) < height_of(scale, higher) by { cases scale }
+  claim height_of(scale, lower) < height_of(scale, higher)
 }
 
 pub spec fn Note.is_of(self, tune: Tune) -> Bool {

@@ -57,7 +57,6 @@ pub proof fn same_beat_in_any_key(a: Tune, b: Tune, part: Part, origin: Count, a
   claim phrase_after(a, origin)[at]
     .is_transposed_in(phrase_after(b, origin)[at], part, b.key.shift - a.key.shift)
 
-  same_count_same_tally(tallies_after(a, origin)[at], tallies_after(b, origin)[at])
   voice_stands_alone(a, b, part, tallies_after(a, origin)[at])
 }
 

@@ -1,5 +1,5 @@
 // A wide search: it tries a range of handfuls with the same piles, and keeps the best so far.
-import ./find { Find, have_same_notes, same_handful_same_find, same_notes_same_score }
+import ./find { Find, have_same_notes, same_notes_same_score }
 import ./request { PhraseCount, Refusal, Request }
 import ./subject { Subject }
 import ./tally { Handful }
@@ -42,7 +42,6 @@ pub fn Search.new(tune: Tune, request: Request) -> Search fails Refusal {
     fail if request.kind == :odd { Refusal.none_odd } else { Refusal.none_coprime }
   }
 
-  prove handfuls.has(handfuls[0])
   Search { subject, request, handfuls, tried: 0, finds: [] }
 }
 
@@ -62,8 +61,6 @@ pub fn Search.further(self, count: Size) -> Search {
 
     handful = @handfuls[at]
     spec (before, earlier) = (finds, @handfuls[..at])
-    prove @handfuls[..at + 1] == earlier + [handful]
-    prove every smaller in earlier { smaller < handful }
 
     // The handful is larger than any before it, so it loses every tie.
     to_beat = if finds.size == most_finds { finds[most_finds - 1].score } else { 0 }
@@ -89,7 +86,6 @@ fn rank(edit finds: List<Find>, find: Find) {
 
   place = finds.find_where(other => other.score < find.score) else finds.size
   finds.insert(place, find)
-  prove is_ranked(finds)
   finds.truncate(most_finds)
 }
 
@@ -136,14 +132,8 @@ pub proof fn stopping_is_like_ending(stopped: Search, ended: Search, last: Handf
   claim ended.finds == stopped.finds and ended.tried == stopped.tried
 
   (a, b) = (stopped.handfuls[..stopped.tried], ended.handfuls)
-  prove stopped.handfuls.has(last)
-  prove every handful: Handful {
-    a.has(handful) == (stopped.handfuls.has(handful) and handful <= last)
-  }
 
-  prove every handful: Handful { a.has(handful) == b.has(handful) }
   same_members_sorted(a, b, (x, y) => x < y)
-  prove a == b
   only_one_best(stopped.finds, ended.finds, a, stopped.subject, stopped.request.phrases, 12)
 }
 

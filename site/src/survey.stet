@@ -102,16 +102,13 @@ pub proof fn same_rating_in_any_key(a: Tune, b: Tune, part: Part, origin: Count)
 
   shift = b.key.shift - a.key.shift
   if line_after(a, origin) returns lower and line_after(b, origin) returns higher {
-    prove phrase_after(a, origin) returns _ and phrase_after(b, origin) returns _
     (first, second) = (phrase_after(a, origin), phrase_after(b, origin))
-    prove first.size == 64 and second.size == 64
     prove every at in 0..first.size { first[at].is_transposed_in(second[at], part, shift) } by {
       same_beat_in_any_key(a, b, part, origin, at)
     }
 
     sung_in_step(part, first, second, shift)
     struck_in_step(sung_by(part, first)[1..], sung_by(part, second)[1..], shift)
-    prove are_transposed(lower, higher, shift)
     rated_by_shape(lower, higher, shift)
   }
 }
@@ -131,8 +128,6 @@ proof fn sung_in_step(part: Part, a: [Beat], b: [Beat], shift: Int) {
     if a[last].note_for(part) is some(x) and b[last].note_for(part) is some(y) {
       prove a[last].notes.filter(it => it.part == part) == [x]
       prove b[last].notes.filter(it => it.part == part) == [y]
-      prove sung_by(part, a) == sung_by(part, a[..last]) + [x]
-      prove sung_by(part, b) == sung_by(part, b[..last]) + [y]
     }
   }
 }

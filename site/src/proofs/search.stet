@@ -29,8 +29,6 @@ proof fn twin_is_left_out(
 
   prove every other: Find {
     if other.is_of(subject, phrases) and other.handful == find.handful { other == find }
-  } by {
-    same_handful_same_find(other, find)
   }
 }
 
@@ -52,8 +50,6 @@ proof fn stays_best(
 
   prove every other: Find {
     if other.is_of(subject, phrases) and other.handful == find.handful { other == find }
-  } by {
-    same_handful_same_find(other, find)
   }
 
   prove every other: Find {
@@ -92,6 +88,8 @@ proof fn only_one_best(
   if places > 0 {
     at = places - 1
     only_one_best(a, b, tried, subject, phrases, at)
+
+    // Neither list's find at this place can rank below the other's.
     if at < a.size { ranks_no_lower(a, b, tried, subject, phrases, at) }
     if at < b.size { ranks_no_lower(b, a, tried, subject, phrases, at) }
   }
@@ -108,7 +106,4 @@ proof fn ranks_no_lower(
   require are_best(a, tried, subject, phrases) and are_best(b, tried, subject, phrases)
   require 0 <= at < a.size and every above in 0..at { a.get(above) == b.get(above) }
   claim at < b.size and (b[at] == a[at] or outranks(b[at], a[at]))
-
-  prove is_accounted_for(a[at], b)
-  prove every twin in b { not is_smaller_twin(twin, a[at]) }
 }
