@@ -70,6 +70,16 @@ The brief left these open, and the owner has accepted them.
 - **Proved about playing one:** The tune that a pick gives to be played has the notes of the one that was scored, whatever the tempo and drums. The playhead plays just the beats of its phrase, and reaches the 64th before it begins another.
 - **Only tested:** That the survey on the page is of the tune that's open, what the cards and bars show, and that a click plays the one that's shown from its start.
 
+### A wide search misses nothing
+
+- **Proved:** A search covers just the handfuls of its range and kind, and tries each once, from the smallest up. At every point its finds are at most twelve of those tried, best first, with the smaller first in a tie. None scores 0 or has the notes of a smaller one that was tried. A handful that was tried and scores above 0 is only left out for a smaller find with the same notes, or for twelve that rank higher. A stopped search has the same finds and number tried as one that ends at its last handful. Once its range has been read, a search is refused just when there's no voice or no handful.
+- **Only tested:** Reading the form, the reason that a refusal gives, that the page runs a search to its end or stops it, and what it says and draws. The finds are also compared with a slow model.
+
+### A find has the scores of the notes that it plays
+
+- **Proved:** Each phrase of a find is scored by itself, and the find's score is the lowest of those. It gives a tune to be played just when the open one has the settings that it belongs to, and that's the open tune with only the handful changed. Each phrase that was heard has the same score in that tune, whatever its key, tempo, drums and other voices.
+- **Only tested:** That a click plays that tune from its start, as one step for Undo, and that the page stops a search and marks its finds when they're out of date.
+
 ### How far that goes
 
 The proofs are about calls that return, and rely on the claims of Stet's `big` library. They stop at the files that have vars, views or sound. The tests of those listen in three places:
@@ -82,12 +92,14 @@ Nobody has judged it by ear.
 
 To check it all, run `stet prove --thorough` and `stet test --thorough --scripts`. The script needs Python 3.10 or later.
 
+That the music keeps time during a search is checked by the real clock, so it's kept apart, and takes a few minutes: `stet build && SITE=site/tmp/site slow/search.py`. It searches all 9,999 handfuls from a count of 1,000 digits, at the fastest tempo. Each search took under 20 seconds here, or about 50 in a browser with no workers, and no beat was late.
+
 ## The code
 
-It's all in site/src, with each file's tests beside it, apart from the script in test/.
+It's all in site/src, with each file's tests beside it, apart from the scripts in test/ and slow/.
 
-- **The rules** have no vars or views. `piles` and `tally` count, `tune`, `music` and `drums` turn a count into a beat, `playhead` keeps the place, and `rating` and `survey` recommend.
+- **The rules** have no vars or views. `piles` and `tally` count, `tune`, `music` and `drums` turn a count into a beat, `playhead` keeps the place, and `rating` and `survey` recommend. `request`, `subject`, `find` and `search` are the wide search, whose longer lemmas are in `proofs/`.
 - **The sound** is made in `instruments`, mixed in `synth`, and sent out by `speaker` or `recording`.
-- **The state** is in `session`, and `address` keeps it in the link. The views are in `views/`, each with its styles.
+- **The state** is in `session`, and `address` keeps it in the link. `searching` has the latest search, and runs it in a worker. The views are in `views/`, each with its styles.
 
-Of Stet's parts it uses the look, icons, dialog, toasts, tooltips, shortcuts and undo. It leaves out extra/data_table, since the recommendations are six cards to play, with nothing to sort or filter.
+Of Stet's parts it uses the look, icons, dialog, toasts, tooltips, shortcuts and undo. It leaves out extra/data_table, since the recommendations and the finds are a few cards to play, with nothing to sort or filter. It also leaves out widgets/range_slider, since a search's ends are typed exactly, as a handful is.
