@@ -7,12 +7,17 @@ A dragon adds a handful of coins to its hoard on every beat, and sorts them into
 
 It's written in Stet, whose pages are experimental. It has only been tried in Chromium.
 
+## A question for the owner
+
+**What should happen when the first drum leaves too few for the piles above it?** There are eight drums, and Pocket money has five piles that carry, so from the kick they'd run out. Sharing the gong, going round to the shaker or leaving a pile silent would each break the brief, where every carry has its own drum and they get bigger. So for now the drums move down just far enough for the highest to be the gong, and the page says so. Pocket money starts no higher than the tom, and Binary stairs always starts at the shaker.
+
 ## Using it
 
 - Press **Play**, or try one of the six songs. Click the score to go to any beat.
 - Choose the **handful**, from 1 to 9,999 coins, and the **sizes** of up to eight piles, from 2 to 16. There's one more pile on top, which never fills. Changing these keeps the coins that have been counted.
 - **Jump** to a count of up to 1,000 digits, such as `1,000,000` or `10^100`. The tune then starts from there.
 - Pick the piles that each **voice** adds up, and the key, the scale and the tempo.
+- Choose the **first drum**, to give a tune with few piles some bigger drums.
 - Play one of the **shapely tunes nearby**. It goes back to your starting count, since that's where it was scored. **Undo** brings back your tune and your count.
 - Send the dragon on a **wide search** for the best handfuls for your piles, and play what it finds.
 - **Copy link** shares the tune, and **Save sound** downloads the 64 beats on the score. **How it works** lists the keys.
@@ -21,7 +26,7 @@ It's written in Stet, whose pages are experimental. It has only been tried in Ch
 
 The brief left these open, and the owner has accepted them.
 
-- **A carry is that of a sum on paper.** The handful is sorted into piles before it's added, so a pile carries at most once on a beat. With stacks of 4, a handful of 9 is two ready-made stacks and a coin, and only that coin can set off the first drum. A handful of 8 never strikes it.
+- **A carry is that of a sum on paper.** The handful is sorted into piles before it's added, so a pile carries at most once on a beat. With stacks of 4, a handful of 9 is two ready-made stacks and a coin, and only that coin can set off the coins' drum. A handful of 8 never strikes it.
 - **A count is a number of coins,** and needn't be a whole number of handfuls. Its drums are the carries of the handful that would have reached it.
 - **The count isn't kept with the tune.** A reload or a copied link begins again from the starting count, and a reload empties Undo.
 - **Back to the start,** the score and the step buttons aren't steps for Undo, so they don't wipe out Redo.
@@ -36,7 +41,18 @@ The brief left these open, and the owner has accepted them.
 - **A score** is the share of five-note figures whose shape has been heard before, times the share of moves that are no wider than a fourth. One note over and over has no shape. A line with fewer than four different notes scores 0. No two recommendations have the same handful or the same notes, and those that don't beat your tune have a gray score.
 - **Rhythm doesn't count in a score.** A held note counts once, so a slow line of a few notes can score well, and two lines that differ only in how long they hold have the same notes.
 
+## The first drum
+
+- **The coins strike the drum that's chosen,** and each pile above takes the next bigger one. It's the shaker at first, and in all six songs.
+- **If that would go past the gong,** the highest pile that carries has the gong, and each below it the next smaller drum. The choice is still kept, and is heard once enough piles have been removed.
+- **A choice is heard from the next beat.** It keeps the count, and is one step for Undo.
+- **It stays** through other changes, a jump and switching the drums off, and when a card, a bar or a find is played. It doesn't stop a search, or put cards or finds out of date.
+- **A drum has its own size** in the cave and on the score, whichever pile strikes it.
+- **The link has it,** as in `drums-tom` or `quiet-tom`. The shaker is left out, so old links open with it, and its links are as they were.
+
 ## The wide search
+
+The owner has accepted these too.
 
 - **It runs only when asked,** and tries a range of handfuls with your piles: all of them, the odd ones, or those that share no factor with any pile's size. It refuses a bad or backwards range, a range with no such handful, and a tune with every voice off. A refusal leaves the earlier search alone, even if that's still running.
 - **A handful scores as its weakest phrase.** One to four phrases are heard from the starting count, in the voice that the survey judges. Each is scored by itself, so a note that's held over into it counts as its first.
