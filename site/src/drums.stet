@@ -1,4 +1,4 @@
-// Each pile that can fill up has a drum, and they're listed here from the loose coins upward.
+// The drums, from the smallest up. There are as many as a hoard can have piles that fill up.
 import ./piles { max_sizes }
 
 pub table Drum | label: Str | hertz: Int | ring_ms: Int {
@@ -12,11 +12,11 @@ pub table Drum | label: Str | hertz: Int | ring_ms: Int {
   gong         | "gong"     | 46         | 2600
 }
 
-pub fn Drum.at(level: Int) -> Drum {
-  require 0 <= level < max_sizes
-  claim Int(result) == level
+pub fn Drum.at(rank: Int) -> Drum {
+  require 0 <= rank < max_sizes
+  claim Int(result) == rank
 
-  Drum.all[level]
+  Drum.all[rank]
 }
 
 // A bigger carry strikes a deeper drum, which rings for longer.

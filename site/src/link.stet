@@ -1,5 +1,6 @@
 // Writes a tune as text that's safe in an address, and reads it back. Dots separate the fields, as
 // in "4-3-2.7.0.c.major.320.drums.on-each-012345678.off-hold-12.on-hold-2".
+import ./drums { Drum }
 import ./entry { read_count }
 import ./piles { PileSize, Sizes }
 import ./tally { Handful }
@@ -7,9 +8,15 @@ import ./tune { Key, Scale, Tempo, Tune, Voice, max_piles }
 
 pub fn write(tune: Tune) -> Text {
   sizes = tune.sizes.map(size => "{size}").join("-")
-  drums = if tune.has_drums { "drums" } else { "quiet" }
+  drums = write_drums(tune)
   voices = [tune.melody, tune.harmony, tune.bass].map(write_voice).join(".")
   "{sizes}.{tune.handful}.{tune.start}.{tune.key.name}.{tune.scale.name}.{tune.tempo}.{drums}.{voices}"
+}
+
+// The shaker is left out, as it is in the links from before there was a choice.
+fn write_drums(tune: Tune) -> Text {
+  state = if tune.has_drums { "drums" } else { "quiet" }
+  if tune.first_drum == :shaker { state } else { "{state}-{tune.first_drum.name}" }
 }
 
 fn write_voice(voice: Voice) -> Text {
@@ -24,6 +31,7 @@ fn write_voice(voice: Voice) -> Text {
 pub fn read_tune(text: Str) -> Tune? {
   [sizes, handful, start, key, scale, tempo, drums, melody, harmony, bass] =
     text.split('.').list() else return none
+  (has_drums, first_drum) = try read_drums(drums)
   Tune {
     sizes: try read_sizes(sizes),
     handful: try Handful.of(try handful.to_int()),
@@ -31,7 +39,8 @@ pub fn read_tune(text: Str) -> Tune? {
     key: try Key.from_name(key),
     scale: try Scale.from_name(scale),
     tempo: try Tempo.of(try tempo.to_int()),
-    has_drums: try read_switch(drums, "drums", "quiet"),
+    has_drums,
+    first_drum,
     melody: try read_voice(melody),
     harmony: try read_voice(harmony),
     bass: try read_voice(bass),
@@ -42,6 +51,13 @@ fn read_sizes(text: Str) -> Sizes? {
   var sizes = List<PileSize>()
   for size in text.split('-') { sizes.push(try PileSize.of(try size.to_int())) }
   Sizes.of(sizes)
+}
+
+// Returns whether they're on, and the first drum.
+fn read_drums(text: Str) -> (Bool, Drum)? {
+  (state, name) = text.cut('-')
+  first_drum = if name is some(chosen) { try Drum.from_name(chosen) } else { Drum.shaker }
+  (try read_switch(state, "drums", "quiet"), first_drum)
 }
 
 fn read_voice(text: Str) -> Voice? {

@@ -2,6 +2,18 @@ const sound_link = "4-3-2.7.0.c.major.320.drums.on-each-012345678.off-hold-12.on
 
 test "every tune reads back from its link" (tune: Tune) { expect read_tune(write(tune)) == tune }
 
+test "a link that names no drum has the shaker, and is written back as it was" {
+  text = sound_link.replace("drums", each("drums", "quiet"))
+  expect read_tune(text)?.first_drum == :shaker and read_tune(text).map(write) == text
+}
+
+test "a link names any other first drum, even if it's off or too big for the piles" {
+  (drums, first_drum) =
+    each(("drums-tom", Drum.tom), ("quiet-bongo", Drum.bongo), ("drums-gong", Drum.gong))
+  text = sound_link.replace("drums", drums)
+  expect read_tune(text)?.first_drum == first_drum and read_tune(text).map(write) == text
+}
+
 test "a damaged link is refused" {
   expect read_tune(sound_link)?.sizes == [4, 3, 2]
   (good, bad) = each(
@@ -13,6 +25,10 @@ test "a damaged link is refused" {
     ("major", "jazz"),
     ("320", "0"),
     ("drums", "drum"),
+    ("drums", "drums-"),
+    ("drums", "drums-snare"),
+    ("drums", "drums-tom-kick"),
+    ("drums", "tom"),
     ("678", "679"),
     (".on-hold-2", ""),
   )

@@ -27,8 +27,9 @@ pub fn Beat.note_for(self, part: Part) -> Note? {
 pub fn beat_of(tune: Tune, tally: Tally) -> Beat {
   // Each carry makes one strike on its own drum, and nothing else strikes one.
   claim every drum: Drum {
+    level = Int(drum) - Int(tune.coins_drum())
     result.strikes.count_of(drum)
-      == if tune.has_drums and tally.carries.get(Int(drum)) == true { 1 } else { 0 }
+      == if tune.has_drums and tally.carries.get(level) == true { 1 } else { 0 }
   }
 
   // A voice sings if it's on, at the step that its piles add up to.
@@ -52,7 +53,7 @@ pub fn beat_of(tune: Tune, tally: Tally) -> Beat {
   parts = Part.all.filter(part => tune.voice(part).is_on)
   Beat {
     notes: parts.map(part => note_of(tune, part, tally)),
-    strikes: if tune.has_drums { strikes_of(tally) } else { [] },
+    strikes: if tune.has_drums { strikes_of(tally, tune.coins_drum()) } else { [] },
   }
 }
 
@@ -106,8 +107,8 @@ pub proof fn voice_stands_alone(a: Tune, b: Tune, part: Part, tally: Tally) {
   prove note_of(a, part, tally).pitch - a.key.shift == note_of(b, part, tally).pitch - b.key.shift
 }
 
-fn strikes_of(tally: Tally) -> List<Drum> {
-  Drum.all.filter(drum => tally.carries.get(Int(drum)) == true)
+fn strikes_of(tally: Tally, coins_drum: Drum) -> List<Drum> {
+  Drum.all.filter(drum => tally.carries.get(Int(drum) - Int(coins_drum)) == true)
 }
 
 fn note_of(tune: Tune, part: Part, tally: Tally) -> Note {

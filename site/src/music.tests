@@ -49,6 +49,27 @@ test "each carry strikes its own drum" {
     == [[], [:shaker], [], [:shaker], [], [:shaker, :bongo]]
 }
 
+test "the coins strike the first drum, and each pile above the next bigger one" {
+  expect beats(Tune { sizes: [2, 3], handful: 1, first_drum: :tom }, 6).map(beat => beat.strikes)
+    == [[], [:tom], [], [:tom], [], [:tom, :kick]]
+}
+
+// What's struck when this many piles all carry at once.
+fn full_roll(first_drum: Drum, piles: Int) -> List<Drum> {
+  tune = Tune { sizes: List.filled(piles, 2), handful: 1, first_drum }
+  beat_of(tune, tune.tally_at(Integer.from_int(256))).strikes
+}
+
+test full_roll {
+  :gong, 1  => [:gong]
+  :gong, 2  => [:thunder, :gong]
+  :kick, 3  => [:kick, :taiko, :thunder]
+  :kick, 4  => [:kick, :taiko, :thunder, :gong]
+  :kick, 5  => [:tom, :kick, :taiko, :thunder, :gong]
+  :bongo, 8 => [:shaker, :bongo, :conga, :tom, :kick, :taiko, :thunder, :gong]
+  :gong, 8  => [:shaker, :bongo, :conga, :tom, :kick, :taiko, :thunder, :gong]
+}
+
 test "every note is in the scale" (scale: Scale, key: tune.Key, total: u32) {
   chosen = Tune { sizes: [16, 16, 16], handful: 7, scale, key, start: Integer.from_int(total) }
   for note in beats(chosen, 1)[0].notes {

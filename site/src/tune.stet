@@ -1,5 +1,6 @@
 // Everything that a person can choose about the count and how it's played.
 import big { Integer }
+import ./drums { Drum }
 import ./piles { Count, Sizes, max_sizes }
 import ./tally { Handful, Tally }
 
@@ -59,6 +60,8 @@ pub data Tune {
   harmony: Voice = Voice { is_on: false, follows: piles_from(1), holds: true },
   bass: Voice = Voice { follows: piles_from(2), holds: true },
   has_drums: Bool = true,
+  // This is the one that was chosen. `coins_drum` gives the one that's heard.
+  first_drum: Drum = :shaker,
   scale: Scale = :major_pentatonic,
   key: Key = :c,
   tempo: Tempo = 320,
@@ -83,6 +86,16 @@ pub proof fn each_part_has_its_own_voice(tune: Tune) {
   claim tune.voice(:melody) == tune.melody
   claim tune.voice(:harmony) == tune.harmony
   claim tune.voice(:bass) == tune.bass
+}
+
+// Each pile that carries needs a drum of its own, and there's none above the gong. So the coins
+// take a smaller one than was chosen if that would leave too few.
+pub fn Tune.coins_drum(self) -> Drum { Drum.at(min(Int(@first_drum), max_sizes - @sizes.size)) }
+
+pub fn Tune.drum_at(self, level: Int) -> Drum {
+  require 0 <= level < @sizes.size
+
+  Drum.at(Int(@coins_drum()) + level)
 }
 
 pub fn Tune.tally_at(self, total: Count) -> Tally { Tally.at(total, @sizes, @handful) }
