@@ -23,6 +23,17 @@ pub fn open_sevens() -> BrowserTab {
   open_tab("/?tune=4-3-2-4-2.7.0.c.major_pentatonic.320.drums.{voices}")
 }
 
+// This is Elevenses' link, with its field for the drums as it's given.
+pub fn elevenses(drums: Str) -> Text {
+  voices = "on-each-012345678.off-hold-12345678.on-hold-2345678"
+  "/?tune=10-10-10.11.0.a.minor_pentatonic.440.{drums}.{voices}"
+}
+
+// The drums that the cave names, from the coins up.
+pub fn named_drums(tab: BrowserTab) -> Text {
+  tab.texts(css(".pile:not(.top) .drum small")).reversed().join(" ")
+}
+
 // The beats that have reached the speaker, apart from the rest that a pause sends.
 pub fn heard() -> List<Beat> {
   Speaker.play.calls

@@ -79,7 +79,7 @@ small { color: var(--muted-foreground); font-size: 0.72rem }
 :is(.top, .pile-mountain) small { font-size: min(0.72rem, 20cqi) }
 
 .drum { position: relative; display: grid; align-content: end; justify-items: center; color: #b79f86 }
-.drum :global(svg) { width: calc(1.5rem + var(--level) * 0.27rem); max-width: 92% }
+.drum :global(svg) { width: calc(1.5rem + var(--rank) * 0.27rem); max-width: 92% }
 .drum.struck { color: var(--drums) }
 .drum.struck :global(svg) { filter: drop-shadow(0 0 0.5rem var(--drums)) }
 .carry { position: absolute; top: -2.7rem; left: -0.6rem; color: var(--drums); font-weight: 700 }
@@ -106,6 +106,6 @@ small { color: var(--muted-foreground); font-size: 0.72rem }
   .handful { display: none }
   .pile { grid-template-rows: 6rem 2.9rem 3.4rem }
   .pile-mountain, .pile-kingdom { flex-shrink: 0.9 }
-  .drum :global(svg) { width: calc(1.1rem + var(--level) * 0.16rem) }
+  .drum :global(svg) { width: calc(1.1rem + var(--rank) * 0.16rem) }
   .carry { left: -0.3rem; font-size: 0.7rem }
 }

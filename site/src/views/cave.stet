@@ -48,6 +48,7 @@ pub view Cave() {
           level={level}
           size={@piles.sizes[level]}
           amount={@piles.digits[level]}
+          drum={session.tune.drum_at(level)}
           has_carried={session.tally.carries[level]}
           beat_key={@total}
         />
@@ -62,9 +63,8 @@ pub view Cave() {
 }
 
 // A pile has a place for each thing that it takes to fill it.
-view Pile(level: Int, size: Int, amount: Int, has_carried: Bool, beat_key: Str) {
+view Pile(level: Int, size: Int, amount: Int, drum: Drum, has_carried: Bool, beat_key: Str) {
   live treasure = Treasure.at(level)
-  live drum = Drum.at(level)
   live columns = if size <= 4 { 1 } else if size <= 8 { 2 } else { 3 }
   live cell =
     min(38.0, min(shelf_width / F64(@columns), shelf_height / F64(size.ceil_div(@columns))))
@@ -92,13 +92,13 @@ view Pile(level: Int, size: Int, amount: Int, has_carried: Bool, beat_key: Str) 
     </p>
     <div
       class="drum"
-      class.struck={session.beat.strikes.has(@drum)}
+      class.struck={session.beat.strikes.has(drum)}
       key={beat_key}
-      style.--level={level}
+      style.--rank={Int(drum)}
     >
       if has_carried { <span class="carry" aria-label="carried">"↖"</span> }
       <art.DrumShape/>
-      <small>{@drum.label}</small>
+      <small>{drum.label}</small>
     </div>
   </li>
 }

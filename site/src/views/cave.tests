@@ -1,5 +1,5 @@
 import test_tabs { BrowserTab, css, open_tab }
-import ../helpers { FakeSpeaker }
+import ../helpers { FakeSpeaker, add_handfuls, elevenses, named_drums }
 import ../speaker { Speaker }
 
 with test_tabs, Speaker = FakeSpeaker {}
@@ -8,6 +8,42 @@ const largest_piles = "16-16-16-16-16-16-16-16"
 
 fn open_hoard(sizes: Str, total: Int) -> BrowserTab {
   open_tab("/?tune={sizes}.1.{total}.c.major.320.drums.on-each-0.off-each-.off-each-")
+}
+
+test "the cave names each pile's drum, and lights those that are struck" {
+  tab = open_tab(elevenses("drums-tom"))
+  for (pile, drum) in [("coin", "tom"), ("stack", "kick"), ("bag", "taiko")] {
+    expect tab.texts(css(".pile-{pile} .drum small")) == [drum]
+  }
+
+  add_handfuls(tab, 10)
+  expect tab.texts(css(".struck:has(.carry) small")) == ["kick", "tom"]
+  expect tab.count(css(".struck")) == 2
+}
+
+test "the drums move down to make room for more piles, and back up as those go" {
+  tab = open_tab(elevenses("drums-kick"))
+  tab.click("Add a pile")
+  expect named_drums(tab) == "kick taiko thunder gong"
+  tab.click("Add a pile")
+  expect named_drums(tab) == "tom kick taiko thunder gong"
+  for _ in 0..3 { tab.click("Add a pile") }
+  expect named_drums(tab) == "shaker bongo conga tom kick taiko thunder gong"
+  for _ in 0..7 { tab.click("Remove a pile") }
+  expect named_drums(tab) == "kick"
+}
+
+test "a drum's picture has its own size, whichever pile it's under" {
+  set_time_limit(2m)
+  (all_eight, from_tom) = (open_hoard(largest_piles, 0), open_tab(elevenses("drums-tom")))
+  for width in [390, 1280] {
+    all_eight.resize(width, 800)
+    from_tom.resize(width, 800)
+    for (usual, moved) in [("chest", "coin"), ("cart", "stack"), ("vault", "bag")] {
+      expect from_tom.bounding_box(css(".pile-{moved} .drum svg")).width
+        == all_eight.bounding_box(css(".pile-{usual} .drum svg")).width
+    }
+  }
 }
 
 // A scroller rests at its end, so it's the beginning that's cut off if there isn't room.

@@ -65,17 +65,22 @@ view DrumLane() {
       role="img"
       aria-label="The drum strikes"
     >
-      for drum in Drum.all[..@drums] {
-        <path data-drum={drum.name} d={dots(drum)} stroke-width={2.5 + 0.75 * F64(Int(drum))}/>
+      for level in 0..@drums {
+        drum = session.tune.drum_at(level)
+        <path
+          data-drum={drum.name}
+          d={dots(drum, level)}
+          stroke-width={2.5 + 0.75 * F64(Int(drum))}
+        />
       }
     </svg>
   </div>
 }
 
-fn dots(drum: Drum) -> Text {
+fn dots(drum: Drum, row: Int) -> Text {
   var path = ""
   for i, beat in session.phrase {
-    if beat.strikes.has(drum) { path.add("M{i + 1} {Int(drum)}h0") }
+    if beat.strikes.has(drum) { path.add("M{i + 1} {row}h0") }
   }
 
   path

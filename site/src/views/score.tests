@@ -1,5 +1,7 @@
 import test_tabs { BrowserTab, css, open_tab, wait }
-import ../helpers { open_sevens, FakeSpeaker, add_handfuls, heard, struck_pitches, text_of }
+import ../helpers {
+  open_sevens, FakeSpeaker, add_handfuls, elevenses, heard, struck_pitches, text_of,
+}
 import ../speaker { Speaker }
 
 with test_tabs, Speaker = FakeSpeaker {}
@@ -30,6 +32,20 @@ test "the drum lane has a dot for each carry" {
 
   // The kick is struck as the total passes 192 and 384, which is at 28 and 55 handfuls.
   expect tab.attribute(css("[data-drum=kick]"), "d") == "M28 4h0M55 4h0"
+}
+
+test "a drum's dots are in its pile's row, and have that drum's own size" {
+  (usual, tab) = (open_tab("/"), open_tab(elevenses("drums-tom")))
+  expect tab.attribute(css("[data-drum=tom]"), "d") == "M10 0h0M20 0h0M30 0h0M40 0h0M50 0h0M60 0h0"
+  expect tab.attribute(css("[data-drum=kick]"), "d")
+    == "M10 1h0M19 1h0M28 1h0M37 1h0M46 1h0M55 1h0M64 1h0"
+  expect tab.attribute(css("[data-drum=taiko]"), "d") == "" and tab.count(css("[data-drum]")) == 3
+
+  usual.click("Add a pile")
+  for drum in ["tom", "kick", "taiko"] {
+    path = css("[data-drum={drum}]")
+    expect tab.attribute(path, "stroke-width") == usual.attribute(path, "stroke-width")
+  }
 }
 
 test "the bass lane tells struck notes from held ones" {
