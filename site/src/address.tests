@@ -1,5 +1,5 @@
 import test_tabs { BrowserTab, open_tab, wait }
-import ./helpers { FakeSpeaker, open_sevens, text_of }
+import ./helpers { FakeSpeaker, add_handfuls, elevenses, heard, named_drums, open_sevens, text_of }
 import ./speaker { Speaker }
 
 with test_tabs, Speaker = FakeSpeaker {}
@@ -70,13 +70,40 @@ test "a damaged link stays in the address, where it can be mended" {
   expect tab.address() == "/?tune=4-3.seven"
 }
 
+fn copied_link(tab: BrowserTab) -> Text {
+  tab.click("Copy link")
+  (_, query) = (tab.copied() else "").cut('?')
+  "/?{query else ""}"
+}
+
 test "a copied link has the change that was just made" {
   tab = open_sevens()
   tab.click("Drums")
-  tab.click("Copy link")
-  (_, query) = (tab.copied() else "").cut('?')
-  friend = open_tab("/?{query else ""}", browser: "friend")
+  friend = open_tab(copied_link(tab), browser: "friend")
   expect not friend.is_checked("Drums") and friend.value("Number of coins in a handful") == "7"
+}
+
+test "an old link has the shaker, a copied one has the chosen drum, and the shaker's is as it was" {
+  tab = open_tab(elevenses("drums"))
+  add_handfuls(tab, 10)
+  expect tab.value("First drum") == "shaker" and heard()[9].strikes == [:shaker, :bongo]
+
+  tab.type("First drum", "tom")
+  friend = open_tab(copied_link(tab), browser: "friend")
+  add_handfuls(friend, 10)
+  expect friend.value("First drum") == "tom" and heard()[19].strikes == [:tom, :kick]
+
+  friend.type("First drum", "shaker")
+  expect friend.address() == elevenses("drums") and copied_link(friend) == elevenses("drums")
+}
+
+test "a copied link brings back drums that had to move down, and the choice behind them" {
+  tab = open_tab("/")
+  tab.type("First drum", "kick")
+  friend = open_tab(copied_link(tab), browser: "friend")
+  expect named_drums(friend) == "tom kick taiko thunder gong"
+  friend.click("Remove a pile")
+  expect named_drums(friend) == "kick taiko thunder gong"
 }
 
 test "a damaged link is explained, and the page still works" {

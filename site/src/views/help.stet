@@ -46,7 +46,7 @@ pub view Help() {
     </p>
     <p>
       <b>"Carries are drums. "</b>
-      "The dragon sorts its handful first, and adds it pile by pile, like a sum on paper. A pile that fills up carries one to the next, and strikes its own drum once. The higher the pile, the bigger the drum."
+      "The dragon sorts its handful first, and adds it pile by pile, like a sum on paper. A pile that fills up carries one to the next, and strikes its own drum once. The higher the pile, the bigger the drum. The coins strike the First drum that you choose, or a smaller one if the piles above them would go past the gong."
     </p>
     <p>
       <b>"Digits are notes. "</b>

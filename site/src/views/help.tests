@@ -23,6 +23,12 @@ test "the help explains the wide search" {
   expect tab.has_text(role(:dialog), "A handful scores as its weakest phrase.")
 }
 
+test "the help explains the first drum" {
+  tab = open_sevens()
+  tab.click("How it works")
+  expect tab.has_text(role(:dialog), "The coins strike the First drum that you choose")
+}
+
 test "a comma that's typed in a count doesn't take a handful back" {
   tab = open_sevens()
   tab.press(".")

@@ -7,7 +7,11 @@
 .drums { --color: var(--drums) }
 
 .name { color: var(--color); font-weight: 700 }
-.holds, small { color: var(--muted-foreground); font-size: 0.8rem; font-weight: 400 }
+.holds, .first-drum, small { color: var(--muted-foreground); font-size: 0.8rem; font-weight: 400 }
+
+.first-drum { display: flex; align-items: center; gap: 0.5rem; white-space: nowrap }
+.first-drum select { font-size: 1rem }
+.first-drum + small { flex-basis: 100% }
 
 .picker { flex-basis: 100%; display: flex; flex-wrap: wrap; gap: 0.3rem }
 .picker button { min-height: 1.75rem; padding: 0 0.6rem; border: 1px solid var(--edge); border-radius: 1rem; background: none; color: var(--muted-foreground); font-size: 0.8rem }

@@ -1,4 +1,5 @@
-// The controls for which piles each voice follows, and for the key and the scale.
+// The controls for which piles each voice follows, and for the key, the scale and the drums.
+import ../drums { Drum }
 import ../session
 import ../tune { Key, Part, Scale }
 import ../words { Treasure }
@@ -28,18 +29,7 @@ pub view Voices() {
       </select>
     </div>
     for part in Part.all { <VoiceControls part={part}/> }
-    <div class="voice drums">
-      <label class="name">
-        <input
-          type="checkbox"
-          role="switch"
-          checked={session.tune.has_drums}
-          on.change={session.change((edit it) => it.has_drums = checked)}
-        />
-        "Drums"
-      </label>
-      <small>"One strike for each carry"</small>
-    </div>
+    <DrumControls/>
   </section>
 }
 
@@ -97,4 +87,36 @@ view PilePicker(part: Part) {
   if not @follows.has(true) {
     <small>"With no piles, the {part.name} stays on one note."</small>
   }
+}
+
+view DrumControls() {
+  <div class="voice drums">
+    <label class="name">
+      <input
+        type="checkbox"
+        role="switch"
+        checked={session.tune.has_drums}
+        on.change={session.change((edit it) => it.has_drums = checked)}
+      />
+      "Drums"
+    </label>
+    if session.tune.has_drums {
+      <label class="first-drum">
+        "First drum"
+        <select
+          value={session.tune.first_drum}
+          on.change={session.change((edit it) => it.first_drum = value)}
+        >
+          for drum in Drum.all { <option value={drum.name}>{drum.label}</option> }
+        </select>
+      </label>
+    }
+    <small role="status">
+      if session.tune.has_drums and session.tune.coins_drum() != session.tune.first_drum {
+        "These piles need {session.tune.sizes.size} drums, and none is bigger than the gong, so the coins strike the {session.tune.coins_drum().label}."
+      } else {
+        "One strike for each carry"
+      }
+    </small>
+  </div>
 }
