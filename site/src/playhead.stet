@@ -41,7 +41,7 @@ pub proof fn plays_its_phrase(playhead: Playhead) {
 
 // The tempo and the drums make no difference to a phrase's notes.
 pub proof fn same_notes_at_any_tempo(a: Tune, b: Tune, origin: Count) {
-  require b == Tune { ..a, tempo: b.tempo, has_drums: b.has_drums }
+  require b == Tune { ..a, tempo: b.tempo, has_drums: b.has_drums, first_drum: b.first_drum }
   claim phrase_after(a, origin).map(beat => beat.notes)
     == phrase_after(b, origin).map(beat => beat.notes)
 

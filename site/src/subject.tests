@@ -29,6 +29,7 @@ test "the handful, tempo, key, drums and other voices are no part of the subject
     tempo: 60,
     key: :d,
     has_drums: false,
+    first_drum: :tom,
     harmony: off,
     bass: off,
   }

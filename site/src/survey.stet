@@ -33,11 +33,18 @@ pub fn Trial.pitches(self) -> List<Int> { @line.map(note => note.pitch) }
 
 // The tune to play when a trial is chosen. Only the tempo and the drums are kept from the open one.
 pub fn Trial.to_play(self, open: Tune) -> Tune {
-  claim result == Tune { ..@tune, tempo: open.tempo, has_drums: open.has_drums }
+  claim result
+    == Tune { ..@tune, tempo: open.tempo, has_drums: open.has_drums, first_drum: open.first_drum }
   claim phrase_after(result, result.start).map(beat => beat.notes)
     == phrase_after(@tune, @tune.start).map(beat => beat.notes)
 
-  chosen = Tune { ..@tune, tempo: open.tempo, has_drums: open.has_drums }
+  chosen = Tune {
+    ..@tune,
+    tempo: open.tempo,
+    has_drums: open.has_drums,
+    first_drum: open.first_drum,
+  }
+
   proof same_notes_at_any_tempo(@tune, chosen, chosen.start)
   chosen
 }

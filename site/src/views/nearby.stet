@@ -12,7 +12,7 @@ import ./contour { Contour }
 var latest: Survey? = none
 
 // The tempo and the drums make no difference to the notes, so changing them needs no new survey.
-live subject = Tune { ..session.tune, tempo: slowest_tempo, has_drums: true }
+live subject = Tune { ..session.tune, tempo: slowest_tempo, has_drums: true, first_drum: :shaker }
 live is_stale = @latest?.current.tune != @subject
 
 // It's done in a worker if there is one, so that the music doesn't stumble.

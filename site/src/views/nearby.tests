@@ -65,6 +65,35 @@ test "a card leaves the drums off, and they don't make its score out of date" {
   expect heard().all(beat => beat.strikes.is_empty())
 }
 
+test "the first drum stays through a card and a spell with the drums off, until a song is chosen" {
+  tab = open_tab("/")
+  tab.type("First drum", "bongo")
+  wait(100ms)
+  expect text_of(tab, ".picks li:first-child :is(.title, .mark)")
+    == "Handful of 8, 2 bags to a chest | Score 78"
+  tab.click(css(".picks li:first-child button"))
+  expect tab.value("First drum") == "bongo" and text_of(tab, "#total") == "8"
+
+  // A handful is now one bag. The bags carry on every second beat, and the chests on the sixth.
+  tab.click("Drums")
+  add_handfuls(tab, 4)
+  expect heard().all(beat => beat.strikes.is_empty()) and not tab.is_visible("First drum")
+  tab.click("Drums")
+  add_handfuls(tab, 1)
+  expect tab.is_visible("First drum") and tab.value("First drum") == "bongo"
+  expect heard()[5].strikes == [:tom, :kick]
+  tab.click("Caravan")
+  expect tab.value("First drum") == "shaker"
+}
+
+test "a card or a bar can be played as soon as a drum is chosen, and keeps even one that's too big" {
+  tab = surveyed_tab()
+  drum = each("conga", "gong")
+  tab.type("First drum", drum)
+  tab.click(css(each(".picks li:first-child button", ".chart button:first-child")))
+  expect tab.is_visible("Pause") and tab.value("First drum") == drum
+}
+
 test "the chart has a bar for each handful within 12, and the number tried is given" {
   tab = surveyed_tab()
   expect tab.texts(css(".chart .tick")) == List.filled_by(19, i => "{i + 1}")

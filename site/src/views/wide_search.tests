@@ -284,6 +284,7 @@ test "any change to what a search belongs to stops it, and Undo doesn't set it g
 test "a search goes on through counting, a find, and changes to anything else" {
   tab = open_tab("/")
   begin_long_search(tab)
+  tab.type("First drum", "tom")
   for control in ["Add one handful", "More coins in a handful", "Drums", "Bass", "Undo"] {
     tab.click(control)
   }
@@ -298,6 +299,16 @@ test "a search goes on through counting, a find, and changes to anything else" {
   wait(100ms)
   expect text_of(tab, "#search-progress") == "Tried 800 of 9,999, up to 800"
   expect not is_out_of_date(tab)
+}
+
+test "choosing a drum leaves the finds good, and playing one keeps the drum" {
+  tab = searched_tab()
+  tab.type("First drum", "conga")
+  expect finds(tab) == first_finds and not is_out_of_date(tab)
+  press(tab, "135")
+  wait(300ms)
+  expect text_of(tab, "#total") == "270"
+  expect heard().map(beat => beat.strikes) == [[], [:conga, :tom, :kick, :taiko, :thunder]]
 }
 
 test "a voice's piles can be put back one by one" {
