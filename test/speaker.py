@@ -189,6 +189,18 @@ class RealSpeaker(unittest.TestCase):
                 ringing, beats = total, beats + 1
         self.assertGreater(beats, 200)
 
+    def test_with_the_gong_chosen_every_carry_still_has_its_own_drum(self):
+        gong = ["pick", ".first-drum select", "gong"]
+        sounds = listen(["click", "Play"], ["wait", 250], gong, ["wait", 1700])
+        self.assertEqual(beats_of(sounds), expected_run(0, 20))
+
+        # Every pile carries at this count.
+        steps = [gong, ["type", "#jump", "10^999"], ["click", "Jump"]]
+        steps += [["wait", 300], ["click", "Remove a pile"], ["click", "Jump"]] * 7
+        drums = list(DRUMS.values())
+        strikes = [sound for sound in listen(*steps) if name_of(sound) in drums]
+        self.assertEqual(beats_of(strikes), [sorted(drums[gone:]) for gone in range(8)])
+
     def test_with_no_worker_a_wide_search_goes_on_between_the_beats(self):
         sounds, places = listen_and_watch(
             ["click", "Play"], ["click", "Search"], ["wait", 120], ["wait", 330])

@@ -1,6 +1,7 @@
 // These run the real synthesizer in Chromium, and listen to what it makes.
 import math { tau }
 import test_tabs { BrowserTab, becomes_true, open_tab }
+import ./helpers { elevenses }
 import ./instruments { hertz_of }
 import ./wav { frame_bytes, header_bytes }
 
@@ -157,4 +158,28 @@ test "every voice and all eight drums at top speed are loud, but don't clip" {
   voice = "on-each-012345678"
   samples = record("2-2-2-2-2-2-2-2.255.0.c.major.600.drums.{voice}.{voice}.{voice}")
   expect 0.5 < peak(samples) < 1.0
+}
+
+test "the biggest drums on nearly every beat don't clip either, and end in silence" {
+  set_time_limit(2m)
+  voice = "on-each-012345678"
+  (counting, drum) = each(("16.15", "gong"), ("16-16-16.4095", "taiko"))
+
+  // At this tempo, each strike of the gong is in step with the ringing of the last.
+  samples = record("{counting}.0.c.major.550.drums-{drum}.{voice}.{voice}.{voice}")
+  expect 0.5 < peak(samples) < 1.0 and peak(samples[samples.size - sample_rate / 20..]) < 0.001
+}
+
+test "Elevenses with the tom is saved with six toms and seven kicks, and no shaker or bongo" {
+  set_time_limit(2m)
+  tab = open_tab(elevenses("drums"), browser: "with its own downloads")
+  tab.type("First drum", "tom")
+  samples = save_sound(tab)
+
+  // This is Elevenses counted in eights. Its three lowest piles stay empty, so it has the same
+  // notes, and just those strikes, without choosing a drum.
+  voices = "on-each-345678.{silent_voice}.on-hold-5678"
+  expected = record("2-2-2-10-10-10.88.0.a.minor_pentatonic.440.drums.{voices}")
+  expect samples.size == expected.size and peak(samples) > 0.1
+  expect peak(List.filled_by(samples.size, at => samples[at] - expected[at])) < 0.001
 }

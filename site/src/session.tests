@@ -17,6 +17,7 @@ type Step =
   | jump_to_start
   | handful(Coins)
   | stack(StackSize)
+  | first_drum(Drum)
   | play_or_pause
   | wait_a_beat
   | undo
@@ -25,7 +26,14 @@ type Step =
 type Steps = List<Step> where it.size <= 12
 
 // `origin` is the count before the phrase on the score.
-data Place { stack: Int = 4, handful: Int = 7, start: Int = 0, origin: Int = 0, total: Int = 0 }
+data Place {
+  stack: Int = 4,
+  handful: Int = 7,
+  start: Int = 0,
+  origin: Int = 0,
+  total: Int = 0,
+  first_drum: Drum = :shaker,
+}
 
 data Sound { melody: Int, strikes: List<Drum> }
 
@@ -43,12 +51,24 @@ fn Place.piles(self) -> List<Int> {
   [stacks / 6, stacks / 3 % 2, stacks % 3, @total % @stack]
 }
 
+// These are the drums of the coins, the stacks and the bags.
+table drums_from(first: Drum) -> List<Drum> {
+  :shaker => [:shaker, :bongo, :conga]
+  :bongo  => [:bongo, :conga, :tom]
+  :conga  => [:conga, :tom, :kick]
+  :tom    => [:tom, :kick, :taiko]
+  :kick   => [:kick, :taiko, :thunder]
+  else    => [:taiko, :thunder, :gong]
+}
+
 fn Place.sound(self) -> Sound {
   up_and_down = [60, 62, 64, 67, 69, 72, 74, 76, 79, 81, 84, 81, 79, 76, 74, 72, 69, 67, 64, 62]
   before = @total - @handful
   var strikes = List<Drum>()
-  for (drum, coins) in [(Drum.shaker, @stack), (Drum.bongo, @stack * 3), (Drum.conga, @stack * 6)] {
-    if before >= 0 and @total % coins < before % coins { strikes.push(drum) }
+  for level, coins in [@stack, @stack * 3, @stack * 6] {
+    if before >= 0 and @total % coins < before % coins {
+      strikes.push(drums_from(@first_drum)[level])
+    }
   }
 
   Sound { melody: up_and_down[@piles().sum() % 20], strikes }
@@ -106,6 +126,10 @@ fn Model.follow(edit self, step: Step) {
       @remember()
       @place.stack = stack
     }
+    :first_drum(drum) => if drum != @place.first_drum {
+      @remember()
+      @place.first_drum = drum
+    }
     :play_or_pause => {
       @is_playing = not @is_playing
       if @is_playing { @add_handful() }
@@ -131,6 +155,7 @@ fn perform(tab: BrowserTab, step: Step, place: Place) {
     :jump_to_start => enter(tab, "Jump to any count", place.start)
     :handful(handful) => enter(tab, "Number of coins in a handful", handful)
     :stack(stack) => enter(tab, "Number of coins in a stack", stack)
+    :first_drum(drum) => tab.type("First drum", drum.label)
     :play_or_pause => {
       tab.click(css(".play"))
       wait(10ms)
@@ -168,5 +193,12 @@ test "that's so when the tune is changed and brought back as it plays past the e
     :seek(0), :seek(63), :play_or_pause, :stack(5), :wait_a_beat, :handful(29), :wait_a_beat,
     :jump(1000), :wait_a_beat, :undo, :undo, :wait_a_beat, :redo, :seek(3), :wait_a_beat, :rewind,
     :back, :stack(5), :undo, :jump(3), :back, :redo,
+  ])
+}
+
+test "and when drums are chosen and taken back as it plays" {
+  expect_the_model([
+    :seek(2), :first_drum(:tom), :play_or_pause, :wait_a_beat, :first_drum(:gong), :jump(24),
+    :first_drum(:gong), :wait_a_beat, :stack(5), :undo, :undo, :undo, :wait_a_beat, :redo, :back,
   ])
 }

@@ -93,6 +93,11 @@ const actions = {
     buttons.find(button => (button.ariaLabel ?? button.textContent) == label).click()
   },
   choose: selector => document.querySelector(selector).click(),
+  pick(selector, option) {
+    const field = document.querySelector(selector)
+    field.value = option
+    field.dispatchEvent(new Event("change", { bubbles: true }))
+  },
   type(selector, text) {
     const field = document.querySelector(selector)
     field.value = text
