@@ -57,6 +57,26 @@ pub fn beat_of(tune: Tune, tally: Tally) -> Beat {
   }
 }
 
+// Whichever drum is first, no carry goes unheard, and no two piles share a drum.
+pub proof fn every_carry_is_heard(tune: Tune, tally: Tally) {
+  require tune.has_drums and tally.piles.sizes == tune.sizes
+  claim every level, has_carried in tally.carries {
+    tune.drum_at(level) returns _
+      and beat_of(tune, tally).strikes.has(tune.drum_at(level)) == has_carried
+  }
+
+  claim every higher in 0..tune.sizes.size {
+    every lower in 0..higher { tune.drum_at(higher).hertz < tune.drum_at(lower).hertz }
+  }
+}
+
+pub proof fn same_notes_with_any_drum(a: Tune, b: Tune, tally: Tally) {
+  require b == Tune { ..a, first_drum: b.first_drum }
+  claim beat_of(a, tally).notes == beat_of(b, tally).notes
+
+  prove every part: Part { note_of(a, part, tally) == note_of(b, part, tally) }
+}
+
 // Jumping to a count gives the same notes and drums as counting there, from anywhere.
 pub proof fn jumping_sounds_like_counting(tune: Tune, counted: Tally) {
   require counted.piles.sizes == tune.sizes and counted.handful.total.value() == tune.handful

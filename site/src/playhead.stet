@@ -1,5 +1,6 @@
 // Where the dragon has got to in a tune. The beats come in phrases, and the score shows one at a
 // time.
+import ./drums { Drum }
 import ./music { Beat, beat_of, share_voice, voice_stands_alone }
 import ./piles { Count }
 import ./tally { Tally, same_count_same_tally }
@@ -50,6 +51,21 @@ pub proof fn same_notes_at_any_tempo(a: Tune, b: Tune, origin: Count) {
   } by {
     same_count_same_tally(tallies_after(a, origin)[beat], tallies_after(b, origin)[beat])
   }
+}
+
+pub proof fn choosing_a_drum_moves_nothing(before: Playhead, first_drum: Drum) {
+  spec after = retuned(before, Tune { ..before.tune, first_drum })
+  claim after.tally == before.tally
+    and after.origin == before.origin
+    and after.played == before.played
+
+  same_count_same_tally(after.tally, before.tally)
+}
+
+spec fn retuned(playhead: Playhead, tune: Tune) -> Playhead {
+  var changed = playhead
+  changed.retune(tune)
+  changed
 }
 
 pub proof fn same_beat_in_any_key(a: Tune, b: Tune, part: Part, origin: Count, at: Int) {

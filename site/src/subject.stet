@@ -1,5 +1,6 @@
 // The settings that a wide search belongs to. Along with a handful, they're all that a score
 // depends on.
+import ./drums { Drum }
 import ./music { Note, height_of }
 import ./piles { Count, Sizes }
 import ./playhead { phrase_beats }
@@ -35,6 +36,11 @@ pub fn Subject.of(tune: Tune) -> Subject? {
   var voice = copy tune.voice(part)
   for level in tune.sizes.size + 1..max_piles { voice.follows[level] = false }
   Subject { sizes: copy tune.sizes, scale: tune.scale, start: copy tune.start, part, voice }
+}
+
+// Choosing a drum can't put a search out of date, or change what it finds.
+pub proof fn same_subject_with_any_drum(tune: Tune, first_drum: Drum) {
+  claim Subject.of(Tune { ..tune, first_drum }) == Subject.of(tune)
 }
 
 // The notes that this handful begins in one phrase, in the key of C. The first phrase is 0.

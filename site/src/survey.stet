@@ -120,6 +120,20 @@ pub proof fn same_rating_in_any_key(a: Tune, b: Tune, part: Part, origin: Count)
   }
 }
 
+pub proof fn same_rating_with_any_drum(a: Tune, b: Tune, origin: Count) {
+  require b == Tune { ..a, first_drum: b.first_drum }
+  claim if line_after(a, origin) returns before
+      and line_after(b, origin) returns after
+      and rate(before) returns one
+      and rate(after) returns other {
+    one == other
+  }
+
+  prove lead_part(a) == lead_part(b)
+
+  if lead_part(a) is some(part) { same_rating_in_any_key(a, b, part, origin) }
+}
+
 spec fn are_transposed(a: [Note], b: [Note], shift: Int) -> Bool {
   a.size == b.size and every at in 0..a.size { is_transposed(a[at], b[at], shift) }
 }

@@ -90,10 +90,20 @@ pub proof fn each_part_has_its_own_voice(tune: Tune) {
 
 // Each pile that carries needs a drum of its own, and there's none above the gong. So the coins
 // take a smaller one than was chosen if that would leave too few.
-pub fn Tune.coins_drum(self) -> Drum { Drum.at(min(Int(@first_drum), max_sizes - @sizes.size)) }
+pub fn Tune.coins_drum(self) -> Drum {
+  spec above = @sizes.size - 1
+  claim if Int(@first_drum) + above <= Int(Drum.gong) {
+    result == @first_drum
+  } else {
+    Int(result) + above == Int(Drum.gong)
+  }
+
+  Drum.at(min(Int(@first_drum), max_sizes - @sizes.size))
+}
 
 pub fn Tune.drum_at(self, level: Int) -> Drum {
   require 0 <= level < @sizes.size
+  claim Int(result) == Int(@coins_drum()) + level
 
   Drum.at(Int(@coins_drum()) + level)
 }
