@@ -47,49 +47,6 @@ pub fn read_tune(text: Str) -> Tune? {
   }
 }
 
-// A link that opens has the drums of the tune that it was written for.
-pub proof fn brings_back_the_drums(tune: Tune) {
-  claim if read_tune(write(tune)) is some(opened) {
-    opened.has_drums == tune.has_drums
-      and opened.first_drum == tune.first_drum
-      and opened.sizes.size == tune.sizes.size
-  }
-
-  sizes = tune.sizes.map(size => "{size}").join("-")
-  voices = [tune.melody, tune.harmony, tune.bass].map(write_voice).join(".")
-  middle = "{tune.handful}.{tune.start}.{tune.key.name}.{tune.scale.name}.{tune.tempo}"
-  prove not write_drums(tune).bytes.has('.')
-  prove not sizes.bytes.has('.')
-  prove middle.parts('.').size >= 5
-  prove voices.parts('.').size >= 3
-  prove write(tune).parts('.')
-    == sizes.parts('.') + middle.parts('.') + write_drums(tune).parts('.') + voices.parts('.')
-  one_part_a_size(tune.sizes)
-  prove sizes.parts('-').size == tune.sizes.size
-  drums_read_back(tune)
-}
-
-pub proof fn drums_read_back(tune: Tune) {
-  claim read_drums(write_drums(tune)) == some((tune.has_drums, tune.first_drum))
-
-  // These are all that an old link can have.
-  claim if tune.first_drum == :shaker {
-    write_drums(tune) == if tune.has_drums { "drums" } else { "quiet" }
-  }
-}
-
-proof fn one_part_a_size(sizes: [PileSize]) {
-  require sizes.size > 0
-  claim sizes.map(size => "{size}").join("-").parts('-').size == sizes.size
-
-  if sizes.size > 1 {
-    last = sizes.size - 1
-    one_part_a_size(sizes[..last])
-    prove sizes.map(size => "{size}") == sizes[..last].map(size => "{size}") + ["{sizes[last]}"]
-    parts_join(sizes[..last].map(size => "{size}").join("-"), '-', "{sizes[last]}")
-  }
-}
-
 fn read_sizes(text: Str) -> Sizes? {
   claim if result is some(sizes) { sizes.size == text.parts('-').size }
 
@@ -118,4 +75,44 @@ fn read_voice(text: Str) -> Voice? {
 
 fn read_switch(word: Str, yes: Str, no: Str) -> Bool? {
   if word == yes { true } else if word == no { false } else { none }
+}
+
+// A link that opens has the drums of the tune that it was written for.
+pub proof fn brings_back_the_drums(tune: Tune) {
+  claim if read_tune(write(tune)) is some(opened) {
+    opened.has_drums == tune.has_drums
+      and opened.first_drum == tune.first_drum
+      and opened.sizes.size == tune.sizes.size
+  }
+
+  sizes = tune.sizes.map(size => "{size}").join("-")
+  voices = [tune.melody, tune.harmony, tune.bass].map(write_voice).join(".")
+  middle = "{tune.handful}.{tune.start}.{tune.key.name}.{tune.scale.name}.{tune.tempo}"
+
+  // It only opens if it has ten fields, and then the drums have to be the seventh.
+  prove not write_drums(tune).bytes.has('.')
+  prove not sizes.bytes.has('.')
+  prove middle.parts('.').size >= 5
+  prove voices.parts('.').size >= 3
+  prove write(tune).parts('.')
+    == sizes.parts('.') + middle.parts('.') + write_drums(tune).parts('.') + voices.parts('.')
+  one_part_a_size(tune.sizes)
+  prove sizes.parts('-').size == tune.sizes.size
+  drums_read_back(tune)
+}
+
+pub proof fn drums_read_back(tune: Tune) {
+  claim read_drums(write_drums(tune)) == some((tune.has_drums, tune.first_drum))
+
+  // These are all that an old link can have.
+  claim if tune.first_drum == :shaker {
+    write_drums(tune) == if tune.has_drums { "drums" } else { "quiet" }
+  }
+}
+
+proof fn one_part_a_size(sizes: [PileSize]) {
+  require sizes.size > 0
+  claim sizes.map(size => "{size}").join("-").parts('-').size == sizes.size
+
+  if sizes.size > 1 { one_part_a_size(sizes[..sizes.size - 1]) }
 }

@@ -129,8 +129,6 @@ pub proof fn same_rating_with_any_drum(a: Tune, b: Tune, origin: Count) {
     one == other
   }
 
-  prove lead_part(a) == lead_part(b)
-
   if lead_part(a) is some(part) { same_rating_in_any_key(a, b, part, origin) }
 }
 
