@@ -71,8 +71,8 @@ The owner has accepted these too.
 
 ### Each carry makes one strike on its own drum
 
-- **Proved:** A pile carries just when it and those below it overflow. While the drums are on, a beat has one strike for each carry, on that pile's drum, and no others. A higher pile's drum is set deeper and longer.
-- **Only tested:** All that happens to a beat after that: it goes to the speaker once and in time, each strike starts its own drum once, and each drum sounds at its own pitch.
+- **Proved:** A pile carries just when it and those below it overflow. While the drums are on, a beat has one strike for each carry, on that pile's drum, and no others. The coins have the chosen drum whenever that leaves enough for the piles above, and otherwise the highest that carries has the gong. Each pile has the next bigger drum after the one below it, which is set deeper and longer, so no two share one.
+- **Only tested:** All that happens to a beat after that: it goes to the speaker once and in time, each strike starts its own drum once, and each drum sounds at its own pitch. So are the drums' names and sizes in the cave and on the score.
 
 ### Jumping to a count gives the same notes as counting there
 
@@ -96,6 +96,16 @@ The owner has accepted these too.
 - **Proved:** Each phrase of a find is scored by itself, and the find's score is the lowest of those. It gives a tune to be played just when the open one has the settings that it belongs to, and that's the open tune with only the handful changed. Each phrase that was heard has the same score in that tune, whatever its key, tempo, drums and other voices.
 - **Only tested:** That a click plays that tune from its start, as one step for Undo, and that the page stops a search and marks its finds when they're out of date.
 
+### Choosing a drum never changes the count, a voice's notes or a score
+
+- **Proved:** Changing the first drum leaves the piles, their carries and the place in the phrase as they were. Every beat has the same notes, every phrase has the same score, and the settings that a search belongs to are the same. The tune that a card, a bar or a find gives to be played has your first drum.
+- **Only tested:** That the control changes just that, as one step for Undo, and that a running search and the cards carry on.
+
+### A link brings back the drums that you heard
+
+- **Proved:** If a tune's link opens, it has all that gives the piles their drums: the switch, the first drum and the number of piles. With the shaker, the drums are written as they are in old links, and those words read back as the shaker.
+- **Only tested:** That every tune's link opens, with the rest of its settings, that an old link is written back as it was, and that the page copies the link and opens it.
+
 ### How far that goes
 
 The proofs are about calls that return, and rely on the claims of Stet's `big` library. They stop at the files that have vars, views or sound. The tests of those listen in three places:
@@ -118,4 +128,4 @@ It's all in site/src, with each file's tests beside it, apart from the scripts i
 - **The sound** is made in `instruments`, mixed in `synth`, and sent out by `speaker` or `recording`.
 - **The state** is in `session`, and `address` keeps it in the link. `searching` has the latest search, and runs it in a worker. The views are in `views/`, each with its styles.
 
-Of Stet's parts it uses the look, icons, dialog, toasts, tooltips, shortcuts and undo. It leaves out extra/data_table, since the recommendations and the finds are a few cards to play, with nothing to sort or filter. It also leaves out widgets/range_slider, since a search's ends are typed exactly, as a handful is.
+Of Stet's parts it uses the look, icons, dialog, toasts, tooltips, shortcuts and undo. It leaves out extra/data_table, since the recommendations and the finds are a few cards to play, with nothing to sort or filter. It also leaves out widgets/range_slider, since a search's ends are typed exactly, as a handful is. The first drum is a plain select, like the key and the scale, since eight names don't need widgets/combobox's typing.
