@@ -64,51 +64,62 @@ The owner has accepted these too.
 
 ## The rules that it keeps
 
+The proofs cover the working out of piles, notes, strikes and scores. **The page around that is only tested:** that each control asks for the right change, that what's shown is what was worked out, and all of the sound. Each rule below names any other gap.
+
 ### The piles always represent the exact total
 
 - **Proved:** Any hoard's piles are worth exactly its total, and no pile is left full. A beat adds exactly one handful. Changing a setting other than the starting count keeps every coin.
-- **Only tested:** Reading a typed count, writing and drawing the piles, and that each control asks for the right change.
+- **Only tested:** Reading a typed count, and writing a count out.
 
 ### Each carry makes one strike on its own drum
 
-- **Proved:** A pile carries just when it and those below it overflow. While the drums are on, a beat has one strike for each carry, on that pile's drum, and no others. The coins have the chosen drum whenever that leaves enough for the piles above, and otherwise the highest that carries has the gong. Each pile has the next bigger drum after the one below it, which is set deeper and longer, so no two share one.
-- **Only tested:** All that happens to a beat after that: it goes to the speaker once and in time, each strike starts its own drum once, and each drum sounds at its own pitch. So are the drums' names and sizes in the cave and on the score.
+- **Proved about carries:** They're those of a sum on paper, with the handful sorted into piles first.
+- **Proved about strikes:** While the drums are on, a beat has one strike for each carry, on that pile's drum, and no others.
+- **Proved about the drums:** Each pile has the next bigger drum after the one below it, so no two share one. The coins have the drum that you chose, unless that leaves too few. Then the highest pile that carries has the gong.
 
 ### Jumping to a count gives the same notes as counting there
 
-- **Proved:** For the same settings, a beat's notes and strikes depend only on the total, however it was reached. A voice that's on has one note, at the step that its piles add up to. Its pitch is that step of the scale, in the key and within the voice's range. It's marked as held just when the voice holds its notes, had the same step a handful ago, and the hoard wasn't empty then.
-- **Only tested:** The tables of scales and keys, the controls, the pitch at which each voice really sounds, and when the synthesizer holds, restarts or damps a note.
+- **Proved:** With the same settings, a count has the same notes and strikes however it was reached.
+- **Proved about a note:** A voice that's on has one note a beat. It climbs as many steps of the scale as its piles add up to, in your key, and turns back at the ends of its range. The note is marked as held just when the voice holds repeats and had that note a handful ago. Nothing is held from an empty hoard.
+- **Only tested:** That each scale and key has the notes that its name says, and that a held note is sounded afresh after a jump or a pause.
 
 ### Recommendations are scored on the notes they'd play
 
-- **Proved about a score:** The line that's scored is the highest voice that's on, in its own tune's first phrase, with a held note counted once. The repeats and leaps are counted from that line, and the score follows from them, as described above. The formula never punishes more repetition or fewer leaps.
-- **Proved about the survey:** It tries just the settings described above, once each. The number tried counts them, apart from yours, the bars are those with your piles, and every pick is one of them. There are at most six picks, best first. None scores 0 or has your tune's notes, and no two share a handful or their notes. A setting that scores above 0 is only left out if it has your tune's notes, if a pick that's at least as good has its handful or its notes, or if six picks are at least as good.
-- **Proved about playing one:** The tune that a pick gives to be played has the notes of the one that was scored, whatever the tempo and drums. The playhead plays just the beats of its phrase, and reaches the 64th before it begins another.
-- **Only tested:** That the survey on the page is of the tune that's open, what the cards and bars show, and that a click plays the one that's shown from its start.
+- **Proved about a score:** It follows the rule under "How it behaves", for the first 64 beats from the starting count, in the highest voice that's on. A held note counts once. More repeats or fewer leaps never lower it, so long as there are four different notes.
+- **Proved about what's tried:** The survey tries just the settings listed there, once each. The number tried leaves out your own, and there's a bar for each that has your piles.
+- **Proved about the cards:** There are at most six, best first, and all were tried. None scores 0 or has your tune's notes, and no two share a handful or their notes. Any other setting that scores and sounds new is left out only for a card that's at least as good and has its handful or its notes, or for six that are at least as good.
+- **Proved about playing one:** Its tune has the notes that were scored, whatever your tempo and drums. Left to play, the dragon goes through all 64 of those beats.
+- **Only tested:** That the cards and bars are of the tune that's open, and that a click plays the one that's shown from its start. REVIEWS.md has a case where it plays another.
 
 ### A wide search misses nothing
 
-- **Proved:** A search covers just the handfuls of its range and kind, and tries each once, from the smallest up. At every point its finds are at most twelve of those tried, best first, with the smaller first in a tie. None scores 0 or has the notes of a smaller one that was tried. A handful that was tried and scores above 0 is only left out for a smaller find with the same notes, or for twelve that rank higher. A stopped search has the same finds and number tried as one that ends at its last handful. Once its range has been read, a search is refused just when there's no voice or no handful.
-- **Only tested:** Reading the form, the reason that a refusal gives, that the page runs a search to its end or stops it, and what it says and draws. The finds are also compared with a slow model.
+- **Proved about what's tried:** A search tries just the handfuls of its range and kind, once each, from the smallest up. A valid range is refused just when it has no such handful, or every voice is off.
+- **Proved about the finds:** At every point there are at most twelve, all of them tried, best first, with the smaller first in a tie. None scores 0 or has the notes of a smaller handful that was tried. Any other that was tried and scores is left out only for a smaller find with the same notes, or for twelve that rank higher.
+- **Proved about stopping:** A stopped search has the same finds and number tried as one whose range ends at its last handful.
+- **Only tested:** Reading the form, the reason that a refusal gives, and that a search runs to its end unless it's stopped. The notes that it compares and draws are proved to score the same as those that you'd hear, but it's only tested that they're the same notes.
 
 ### A find has the scores of the notes that it plays
 
-- **Proved:** Each phrase of a find is scored by itself, and the find's score is the lowest of those. It gives a tune to be played just when the open one has the settings that it belongs to, and that's the open tune with only the handful changed. Each phrase that was heard has the same score in that tune, whatever its key, tempo, drums and other voices.
-- **Only tested:** That a click plays that tune from its start, as one step for Undo, and that the page stops a search and marks its finds when they're out of date.
+- **Proved:** Each phrase is scored by itself, and the find's score is the lowest of those. A find can be played just when your tune has the settings that it belongs to, and it changes only the handful. Each phrase then has the score that was found, whatever your key, tempo, drums and other voices.
+- **Only tested:** That it plays from the start, as one step for Undo, and that a search stops and is marked when it's out of date.
 
 ### Choosing a drum never changes the count, a voice's notes or a score
 
-- **Proved:** Changing the first drum leaves the piles, their carries and the place in the phrase as they were. Every beat has the same notes, every phrase has the same score, and the settings that a search belongs to are the same. The tune that a card, a bar or a find gives to be played has your first drum.
-- **Only tested:** That the control changes just that, as one step for Undo, and that a running search and the cards carry on.
+- **Proved:** The piles, their carries and your place in the phrase stay as they were. Every beat has the same notes, every phrase has the same score, and no find goes out of date. The tune of a card, a bar or a find keeps your first drum.
+- **Only tested:** That it's one step for Undo, and that a running search and the cards carry on.
 
 ### A link brings back the drums that you heard
 
-- **Proved:** If a tune's link opens, it has all that gives the piles their drums: the switch, the first drum and the number of piles. With the shaker, the drums are written as they are in old links, and those words read back as the shaker.
-- **Only tested:** That every tune's link opens, with the rest of its settings, that an old link is written back as it was, and that the page copies the link and opens it.
+A link begins from the starting count, so it may not play the beats that you were hearing.
+
+- **Proved:** If a copied link opens, each pile has the same drum as before, and the drums are on or off as they were. A tune with the shaker writes its drums as old links do, and those words read back as the shaker.
+- **Only tested:** That every copied link does open, and with the same sizes, handful, starting count and other settings. So it's only tested that the drums strike on the same beats, and that an old link sounds as it did.
 
 ### How far that goes
 
-The proofs are about calls that return, and rely on the claims of Stet's `big` library. They stop at the files that have vars, views or sound. The tests of those listen in three places:
+A proof says that an answer is right, and not that one always comes. The proofs rely on the claims of Stet's `big` library, which does the large sums.
+
+The tests listen to the sound in three places:
 
 - **At a fake speaker.** Most page tests do. One works the counting controls in random orders, and compares the piles, notes and drums with a plain model.
 - **In the saved sound.** These record the real synthesizer in Chromium, and measure each voice's pitches, each drum, the peaks, and how the sound begins and ends.
