@@ -31,3 +31,41 @@ I saw each of these. They're deliberate or already known, so I haven't counted t
 3. **A link that has lost its last few characters opens with no warning.** Take the last seven off the link in the ticket's case 6, and the bass follows no pile and stays on one note. Take eight off, and the page says that it can't read it.
 4. **On a phone, every drum's dots on the score are the same size,** as they were before there was a first drum. So at 700 pixels or narrower, Elevenses has the same dots with the taiko as with the shaker, though README.md says that a drum has its own size there.
 5. **Add one handful can be silent.** With only a melody that holds its notes and follows the stacks, step from 10 to 11 in piles of ten, wait five seconds, and step to 12. The note has faded, and isn't sounded again. A jump or a step back sounds a held note afresh.
+
+## 2027-01-09, a second look, of aa70110
+
+### What I tried
+
+The first review covered the counting and the scores, so I looked at how the page is worked. It was the built page in Chromium, with the browser's own mouse and touch events and its usual rule on when sound may start. The phone was emulated, at 390 by 844. I measured the live sound, and nobody listened to it.
+
+- **Touch and mouse:** taps, drags and scrolls on the score, a click on each of its beats at four widths, and the voices' switches and several buttons pressed twice without moving. The bugs below came from these.
+- **Typing:** into the handful while it plays, a refused number, a number left unentered before another click, and keys held down.
+- **The browser:** Back with and without its page cache, the build's security policy, a worker's script that's missing, cut off or slow, and sound cards from 8 to 192 kHz.
+- **Size and length:** nine minutes at the fastest tempo from 1,000 digits, with no late beat and no growth in memory. Also saving at the slowest tempo and then changing the song, and nine piles at 320 pixels wide.
+
+### Three small bugs
+
+None gives a wrong note or score for a count, or loses a setting.
+
+**1. On a phone, scrolling the page from the score changes the count.**
+
+- **Input:** Open the page, and tap Add one handful seven times, for 63 coins. Put a finger on the middle of the score, and swipe straight up to reach the controls below. The score fills the bottom fifth of the first screen.
+- **Right answer:** The page scrolls, and there are still 63 coins, as when the swipe begins on the cave. README.md has a click on the score go to a beat, and this was only a scroll.
+- **What it did:** It scrolled, and also went to 288 coins and sounded that beat. Undo can't bring the count back, since the score isn't a step for it. While playing, a swipe near the score's right end skipped the music from beat 7 to beat 57.
+
+**2. On a phone, if the score is the first thing touched, it's silent, and then Play sounds all of those beats at once.**
+
+- **Input:** Open the page afresh, and drag a finger across the score from left to right. Wait two seconds, and tap Play.
+- **Right answer:** Each beat is heard as the finger passes it, as happens if a button has been tapped first. If the browser won't allow sound yet, those beats go unheard. Either way, Play sounds only the next beat.
+- **What it did:** The drag made no sound, and no warning was shown. Play then started the 153 notes and strikes of 39 earlier beats at the same instant. That clipped, with a peak of 115%, where the tune played plainly peaks at 78%. It happened on every try. A first tap on the score is silent too.
+
+**3. A voice's switch moves when it's clicked, so clicking again changes something else.**
+
+- **Input:** In a window of 1,440 by 800, open the page and scroll down 400 pixels, so that the score and the switches both show. Click Harmony's switch to hear the tune without it. Wait two seconds, and click again without moving the mouse.
+- **Right answer:** The harmony comes back, and the tune is as it was. A switch should stay under the pointer, as Add a pile and Remove a pile do.
+- **What it did:** The switches moved up 48 pixels, so the second click switched the bass off, and the harmony stayed off. With Melody they move 96 pixels, and the second click took the carts out of the harmony. On a phone, with Harmony's switch in the middle of the screen, the second tap cleared all of the melody's piles. Whether it happens depends on how far the page is scrolled. Undo takes back each change.
+
+### For the owner to decide
+
+1. **A voice doesn't always follow a pile that's added later,** though README.md says that it does unless **all** cleared its piles. In Pocket money, remove three piles and add one. The bass doesn't follow the new chests, and stays on one note. It remembers that it left the chests out before, which could fairly be wanted.
+2. **The right half of the score's last beat can't be clicked.** Its left half goes to beat 64, and the rest does nothing.
