@@ -1,5 +1,5 @@
 // What the page tests share.
-import test_tabs { BrowserTab, css, open_tab }
+import test_tabs { BrowserTab, css, open_blank_tab, open_tab, wait }
 import ./music { Beat }
 import ./speaker { Speaker }
 import ./tune { Part }
@@ -21,6 +21,16 @@ pub FakeSpeaker is Speaker {
 pub fn open_sevens() -> BrowserTab {
   voices = "on-each-012345678.off-hold-12345678.on-hold-2345678"
   open_tab("/?tune=4-3-2-4-2.7.0.c.major_pentatonic.320.drums.{voices}")
+}
+
+// Pocket money is open, and its cards are ready.
+pub fn open_phone() -> BrowserTab {
+  tab = open_blank_tab()
+  tab.add_touch_screen()
+  tab.resize(390, 844)
+  tab.visit("/")
+  wait(100ms)
+  tab
 }
 
 // This is Elevenses' link, with its field for the drums as it's given.

@@ -1,6 +1,6 @@
 import test_tabs { BrowserTab, css, open_tab, wait }
 import ../helpers {
-  open_sevens, FakeSpeaker, add_handfuls, elevenses, heard, struck_pitches, text_of,
+  open_phone, open_sevens, FakeSpeaker, add_handfuls, elevenses, heard, struck_pitches, text_of,
 }
 import ../speaker { Speaker }
 
@@ -76,5 +76,37 @@ test "a click on the score picks the beat that's under it" {
     expect text_of(tab, "#total") == "{7 * beat}"
     playhead = tab.bounding_box(css(".playhead"))
     expect (playhead.x - lane.x - lane.width * F64(beat) / 65.0).abs() < 1.0
+  }
+}
+
+// Swipes straight up or down from a point that's `across` the score, and expects the page to
+// scroll.
+fn swipe(tab: BrowserTab, across: F64, down: F64) {
+  before = tab.bounding_box(css(".score"))
+  (x, y) = (before.width * across, before.height / 2.0)
+  tab.finger_down(css(".score"), x, y)
+  tab.finger_move(css(".score"), x, y + down)
+  tab.finger_up()
+  expect (tab.bounding_box(css(".score")).y - before.y) * down > 0.0
+}
+
+test "a swipe from the score scrolls the page, and neither moves the count nor sounds a beat" {
+  set_time_limit(2m)
+  tab = open_phone()
+  add_handfuls(tab, 7)
+  for down in [-300.0, 200.0] {
+    always(() => text_of(tab, "#total") == "63", () => swipe(tab, 0.5, down))
+  }
+
+  expect heard().size == 7 and tab.value("Beat of this phrase") == "7"
+  add_handfuls(tab, 1)
+  expect text_of(tab, "#total") == "72" and heard()[7].strikes == [:shaker, :bongo, :conga, :tom]
+
+  tab.tap("Play")
+  swipe(tab, 0.9, -300.0)
+  wait(100ms)
+  for total in ["81", "90", "99", "108"] {
+    expect text_of(tab, "#total") == total
+    wait(200ms)
   }
 }
