@@ -1,5 +1,7 @@
-import test_tabs { css, open_tab, wait }
-import ./helpers { open_sevens, FakeSpeaker, add_handfuls, heard, struck_pitches, text_of }
+import test_tabs { BrowserTab, css, open_tab, wait }
+import ./helpers {
+  open_phone, open_sevens, FakeSpeaker, add_handfuls, heard, struck_pitches, text_of,
+}
 
 with test_tabs, Speaker = FakeSpeaker {}
 
@@ -115,4 +117,48 @@ test "nothing spills over the side of a phone, even with every pile and a vast h
 test "the page survives someone who clicks and types at random" {
   set_time_limit(2m)
   open_sevens().run_random_steps(60)
+}
+
+// All that a swipe might have changed. A field's value is what its keys would go on from.
+fn state_of(tab: BrowserTab) -> Text {
+  sliders = ["Tempo", "Beat of this phrase"].map(slider => tab.value(slider))
+  "{tab.address()} {text_of(tab, "#total, .play")} {sliders.join(" ")} {heard().size}"
+}
+
+// A finger may wander a little to one side before it sets off up or down.
+type Wander = Int where -12 <= it <= 12
+type Slant = Int where -35 <= it <= 35
+data Swipe { wander: Wander, slant: Slant, is_up: Bool }
+
+fn expect_only_to_scroll(tab: BrowserTab, controls: Str, index: Int, swipe: Swipe) {
+  (page, before) = (css("main"), state_of(tab))
+  tab.scroll_by(page, 0.0, tab.bounding_boxes(controls)[index].y - 400.0)
+  (control, corner) = (tab.bounding_boxes(controls)[index], tab.bounding_box(page))
+  (x, y) = (control.x - corner.x + control.width * 0.7, control.y - corner.y + control.height / 2.0)
+  tab.finger_down(page, x, y)
+  tab.finger_move(page, x + F64(swipe.wander), y)
+  tab.finger_move(page, x + F64(swipe.slant), y + if swipe.is_up { -80.0 } else { 80.0 })
+  tab.finger_up()
+  expect state_of(tab) == before and tab.is_disabled("Undo")
+}
+
+test "a swipe up or down changes nothing, whichever control it begins on" {
+  set_time_limit(2m)
+  tab = open_phone()
+  tab.click("Search")
+  wait(1s)
+  add_handfuls(tab, 7)
+  controls = css("main :is(input, select, button:not(.songs *)), .songs button:first-of-type")
+  for index in 0..tab.count(controls) {
+    swipe = Swipe { wander: 0, slant: 0, is_up: index % 2 == 0 }
+    expect_only_to_scroll(tab, controls, index, swipe)
+  }
+}
+
+test "nor does a crooked one that begins on a slider" (swipe: Swipe) {
+  set_time_limit(2m)
+  tab = open_phone()
+  add_handfuls(tab, 1)
+  sliders = css("[type=range]")
+  for index in 0..tab.count(sliders) { expect_only_to_scroll(tab, sliders, index, swipe) }
 }
