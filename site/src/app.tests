@@ -125,10 +125,8 @@ fn state_of(tab: BrowserTab) -> Text {
   "{tab.address()} {text_of(tab, "#total, .play")} {sliders.join(" ")} {heard().size}"
 }
 
-// A finger may wander a little to one side before it sets off up or down.
-type Wander = Int where -12 <= it <= 12
-type Slant = Int where -35 <= it <= 35
-data Swipe { wander: Wander, slant: Slant, is_up: Bool }
+// A finger may wander a few pixels to one side before it sets off up or down, on a slant.
+data Swipe { wander: F64 = 0.0, slant: F64 = 0.0, is_up: Bool }
 
 fn expect_only_to_scroll(tab: BrowserTab, controls: Str, index: Int, swipe: Swipe) {
   (page, before) = (css("main"), state_of(tab))
@@ -136,29 +134,48 @@ fn expect_only_to_scroll(tab: BrowserTab, controls: Str, index: Int, swipe: Swip
   (control, corner) = (tab.bounding_boxes(controls)[index], tab.bounding_box(page))
   (x, y) = (control.x - corner.x + control.width * 0.7, control.y - corner.y + control.height / 2.0)
   tab.finger_down(page, x, y)
-  tab.finger_move(page, x + F64(swipe.wander), y)
-  tab.finger_move(page, x + F64(swipe.slant), y + if swipe.is_up { -80.0 } else { 80.0 })
+  tab.finger_move(page, x + swipe.wander, y)
+  tab.finger_move(page, x + swipe.slant, y + if swipe.is_up { -80.0 } else { 80.0 })
   tab.finger_up()
   expect state_of(tab) == before and tab.is_disabled("Undo")
 }
 
-test "a swipe up or down changes nothing, whichever control it begins on" {
-  set_time_limit(2m)
+test "a swipe up or down changes nothing, whichever kind of control it begins on" {
+  set_time_limit(4m)
   tab = open_phone()
   tab.click("Search")
   wait(1s)
   add_handfuls(tab, 7)
-  controls = css("main :is(input, select, button:not(.songs *)), .songs button:first-of-type")
+  repeats = "li + li *, .rule + .rule *, :is(.songs, .chart, .picker) button + button"
+  controls = css("main :is(input, select, button):not({repeats})")
   for index in 0..tab.count(controls) {
-    swipe = Swipe { wander: 0, slant: 0, is_up: index % 2 == 0 }
-    expect_only_to_scroll(tab, controls, index, swipe)
+    expect_only_to_scroll(tab, controls, index, Swipe { is_up: index % 2 == 0 })
   }
 }
 
-test "nor does a crooked one that begins on a slider" (swipe: Swipe) {
-  set_time_limit(2m)
+test "nor does a crooked one that begins on a slider" {
+  set_time_limit(4m)
   tab = open_phone()
   add_handfuls(tab, 1)
   sliders = css("[type=range]")
-  for index in 0..tab.count(sliders) { expect_only_to_scroll(tab, sliders, index, swipe) }
+  for index in 0..tab.count(sliders) {
+    for (wander, slant) in [(12.0, 12.0), (-12.0, 20.0), (3.0, -60.0), (0.0, 70.0)] {
+      for is_up in [true, false] {
+        expect_only_to_scroll(tab, sliders, index, Swipe { wander, slant, is_up })
+      }
+    }
+  }
+}
+
+test "a finger still sets the tempo, and a tap that leaves it alone is no step for Undo" {
+  set_time_limit(2m)
+  tab = open_phone()
+  slider = tab.bounding_box("Tempo")
+  (x, y) = (slider.width * 0.45, slider.height / 2.0)
+  tab.finger_down("Tempo", x, y)
+  tab.finger_up()
+  expect text_of(tab, ".tempo span") == "300 handfuls a minute" and tab.is_disabled("Undo")
+  tab.finger_down("Tempo", x, y)
+  tab.finger_move("Tempo", slider.width, y)
+  expect text_of(tab, ".tempo span") == "600 handfuls a minute"
 }

@@ -112,6 +112,7 @@ pub fn change(edit_tune: fn(edit Tune)) {
 
 // A slider sends many tempos in a row, and one Undo takes back them all.
 pub fn set_tempo(tempo: Tempo) {
+  if tempo == @tune.tempo { return }
   if not @is_adjusting_tempo { remember() }
   @is_adjusting_tempo = true
   @playhead.retune(Tune { ..@tune, tempo })

@@ -20,7 +20,7 @@ path { stroke-linecap: round }
 .scrubber:has(:focus-visible) { outline: 2px solid var(--ring); outline-offset: -2px }
 .playhead { width: var(--column); height: 100%; translate: calc(var(--played) * 100%); border-radius: 3px; background: #fff3d62e }
 
-input {
+.scrubber :global(input) {
   position: absolute;
   inset: 0 0 0 calc(var(--column) / 2);
   width: calc(100% - var(--column));
@@ -31,8 +31,8 @@ input {
   cursor: pointer;
   touch-action: pan-y;
 }
-input::-webkit-slider-thumb { appearance: none; width: 1px; border: 0 }
-input::-moz-range-thumb { width: 1px; border: 0 }
+.scrubber :global(input)::-webkit-slider-thumb { appearance: none; width: 1px; border: 0 }
+.scrubber :global(input)::-moz-range-thumb { width: 1px; border: 0 }
 
 @media (max-width: 44rem) {
   .score { --labels: 3.9rem }

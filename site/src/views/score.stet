@@ -5,6 +5,7 @@ import ../playhead { phrase_beats }
 import ../session
 import ../tune { Part }
 import ../words { pitch_name }
+import ./slider { Slider }
 
 // Beat n is drawn at x = n, and 0 is the moment before the first.
 const left_edge = -0.5
@@ -92,13 +93,12 @@ view Scrubber() {
 
   <div class="scrubber">
     <div class="playhead" style.--played={@played}></div>
-    <input
-      type="range"
+    <Slider
       aria-label="Beat of this phrase"
       min="0"
       max={phrase_beats}
-      value={@played}
-      on.input={session.seek(value)}
+      at={@played}
+      on.slide={session.seek(value)}
     />
   </div>
 }

@@ -110,3 +110,22 @@ test "a swipe from the score scrolls the page, and neither moves the count nor s
     wait(200ms)
   }
 }
+
+test "a tap goes to its beat as the finger lifts, a drag as it moves, and the keys go on from there" {
+  set_time_limit(2m)
+  tab = open_phone()
+  score = "Beat of this phrase"
+  beat_width = tab.bounding_box(score).width / 64.0
+  tab.finger_down(score, 32.0 * beat_width, 50.0)
+  expect text_of(tab, "#total") == "0" and heard().is_empty()
+  tab.finger_up()
+  expect text_of(tab, "#total") == "288" and heard().size == 1
+
+  tab.finger_down(score, 40.0 * beat_width, 50.0)
+  tab.finger_move(score, 8.0 * beat_width, 60.0)
+  expect text_of(tab, "#total") == "72" and heard().size == 9
+  tab.finger_up()
+  swipe(tab, 0.9, -100.0)
+  tab.press_in(score, "right")
+  expect text_of(tab, "#total") == "81" and heard().size == 10
+}

@@ -3,6 +3,7 @@ import icons { Icon }
 import ../tune { fastest_tempo, slowest_tempo }
 import ../session
 import ./icon_button { IconButton }
+import ./slider { Slider }
 
 pub view Transport() {
   <div class="transport">
@@ -26,14 +27,13 @@ pub view Transport() {
       on.click={session.step_forward()}
     />
     <label class="tempo">
-      <input
-        type="range"
+      <Slider
         aria-label="Tempo"
         min={slowest_tempo}
         max={fastest_tempo}
         step="10"
-        value={session.tune.tempo}
-        on.input={session.set_tempo(value)}
+        at={session.tune.tempo}
+        on.slide={session.set_tempo(value)}
       />
       <span>"{session.tune.tempo} handfuls a minute"</span>
     </label>
