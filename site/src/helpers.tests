@@ -62,3 +62,33 @@ pub fn text_of(tab: BrowserTab, selector: Str) -> Text { tab.texts(css(selector)
 pub fn add_handfuls(tab: BrowserTab, count: Int) {
   for _ in 0..count { tab.click("Add one handful") }
 }
+
+pub fn middle_of(tab: BrowserTab, target: Str) -> (F64, F64) {
+  box = tab.bounding_box(target)
+  (box.x + box.width / 2.0, box.y + box.height / 2.0)
+}
+
+// Scrolls the page as near as it will go to having the target this far down the window.
+pub fn scroll_until(tab: BrowserTab, target: Str, is_at: F64) {
+  tab.scroll_by(css("main"), 0.0, middle_of(tab, target).1 - is_at)
+}
+
+pub type Pointer = mouse | finger
+
+// Presses whatever is now at this point of the window.
+pub fn Pointer.press(self, tab: BrowserTab, point: (F64, F64)) {
+  page = tab.bounding_box(css("main"))
+  (x, y) = (point.0 - page.x, point.1 - page.y)
+  if self == :finger { return tab.finger_down(css("main"), x, y) }
+  tab.point_at(css("main"), x, y)
+  tab.pointer_down()
+}
+
+pub fn Pointer.release(self, tab: BrowserTab) {
+  if self == :finger { tab.finger_up() } else { tab.pointer_up() }
+}
+
+pub fn Pointer.click(self, tab: BrowserTab, point: (F64, F64)) {
+  @press(tab, point)
+  @release(tab)
+}

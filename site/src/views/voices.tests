@@ -1,6 +1,7 @@
 import test_tabs { BrowserTab, css, open_tab, wait }
 import ../helpers {
-  open_sevens, FakeSpeaker, add_handfuls, elevenses, heard, named_drums, struck_pitches, text_of,
+  Pointer, middle_of, open_phone, scroll_until, open_sevens, FakeSpeaker, add_handfuls, elevenses,
+  heard, named_drums, struck_pitches, text_of,
 }
 import ../songbook { songs }
 import ../speaker { Speaker }
@@ -138,5 +139,26 @@ test "the first drum is beside the switch, and fits a phone" {
     (switch, choice) = (tab.bounding_box("Drums"), tab.bounding_box("First drum"))
     expect switch.x < choice.x and choice.y <= switch.y < choice.y + choice.height
     for box in ["html", ".voice.drums"] { expect not tab.overflows_horizontally(css(box)) }
+  }
+}
+
+const switches: List<Text> = ["Melody", "Harmony", "Bass", "Drums"]
+
+test "a second click in the same place switches a voice back on" {
+  set_time_limit(2m)
+
+  // The switch is at the foot of a wide window, in the middle of a phone, or at the page's end.
+  (pointer, height) = each((Pointer.mouse, 770.0), (Pointer.finger, 422.0), (Pointer.finger, 0.0))
+  tab = if pointer == :finger { open_phone() } else { open_tab("/") }
+  if pointer == :mouse { tab.resize(1440, 800) }
+  for switch in switches {
+    wait(100ms)
+    scroll_until(tab, switch, height)
+    point = middle_of(tab, switch)
+    pointer.click(tab, point)
+    expect not tab.is_checked(switch)
+    wait(2s)
+    pointer.click(tab, point)
+    expect tab.is_checked(switch) and text_of(tab, ".songs [aria-pressed=true]") == "Pocket money"
   }
 }
