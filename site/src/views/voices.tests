@@ -162,3 +162,34 @@ test "a second click in the same place switches a voice back on" {
     expect tab.is_checked(switch) and text_of(tab, ".songs [aria-pressed=true]") == "Pocket money"
   }
 }
+
+// It's measured at once, and again when the survey has caught up.
+fn expect_to_stay_put(tab: BrowserTab, switch: Str) {
+  (point, was_on) = (middle_of(tab, switch), tab.is_checked(switch))
+  Pointer.mouse.click(tab, point)
+  for delay in [0ms, 50ms] {
+    wait(delay)
+    (x, y) = middle_of(tab, switch)
+    expect x == point.0 and (y - point.1).abs() <= 1.0 and tab.is_checked(switch) != was_on
+  }
+}
+
+// As the voices go, so do their lanes, their controls and at last the cards. The finds go out of
+// date, and the note about the gong goes with the drums. The tall windows have nothing to scroll.
+test "no switch moves as they're all switched off and on, in any window and at any height in it" {
+  set_time_limit(4m)
+  (width, height) =
+    each((320, 600), (390, 844), (800, 1100), (1440, 800), (800, 4000), (1440, 2400))
+  tab = open_tab("/")
+  tab.resize(width, height)
+  tab.type("First drum", "gong")
+  tab.type("To", "9")
+  tab.click("Search")
+  wait(100ms)
+  for is_at in [20, height / 2, height - 20] {
+    for switch in switches + switches {
+      scroll_until(tab, switch, F64(is_at))
+      expect_to_stay_put(tab, switch)
+    }
+  }
+}
