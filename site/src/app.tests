@@ -116,7 +116,14 @@ test "nothing spills over the side of a phone, even with every pile and a vast h
 
 test "the page survives someone who clicks and types at random" {
   set_time_limit(2m)
-  open_sevens().run_random_steps(60)
+  tab = open_sevens()
+  for _ in 0..60 {
+    tab.run_random_steps(1)
+
+    // After a reload, Stet scrolls back to where the page was until a person does something. The
+    // way that a test scrolls to a control doesn't count as that, but a key does.
+    tab.press("shift")
+  }
 }
 
 // All that a swipe might have changed. A field's value is what its keys would go on from.
