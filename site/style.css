@@ -17,7 +17,10 @@
 
 html, body { background: #100c17 }
 
-main { max-width: 84rem; margin-inline: auto; padding: 1rem 1.25rem 3rem; display: grid; grid-template-columns: minmax(0, 1fr); gap: 0.85rem; background: none }
+/* A scroll bar that came and went would move the controls sideways. */
+html { overflow-y: scroll }
+
+main { max-width: 84rem; margin-inline: auto; padding: 1rem 1.25rem calc(3rem + var(--room-below, 0px)); display: grid; grid-template-columns: minmax(0, 1fr); gap: 0.85rem; background: none }
 
 .masthead { display: flex; flex-wrap: wrap; align-items: center; justify-content: space-between; gap: 0.5rem 1rem }
 .toolbar { --gap: 0.15rem }

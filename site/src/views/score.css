@@ -1,13 +1,15 @@
 .score { --labels: 5.25rem; position: relative; flex: 1; display: flex; flex-direction: column; padding-right: 0.5rem; background: #140f1c }
 
-.lane { flex: 1 0 auto; display: grid; grid-template: minmax(0, 1fr) / var(--labels) minmax(0, 1fr); height: 3rem; border-top: 1px solid var(--edge) }
+.lane, .off { flex: 1 0 auto; display: grid; grid-template: minmax(0, 1fr) / var(--labels) minmax(0, 1fr); height: 3rem; border-top: 1px solid var(--edge) }
 .melody { color: var(--melody); height: 6rem; flex-grow: 3 }
 .harmony { color: var(--harmony) }
 .bass { color: var(--bass) }
 .drums { color: var(--drums); height: 4rem }
+.off { color: var(--muted-foreground) }
 
 p { align-self: center; margin: 0; padding-left: 1rem; font-size: 0.8rem; line-height: 1.25 }
 b { display: block; color: #fff3d6; font-size: 0.95rem }
+small { display: block; font-size: inherit }
 
 svg { width: 100%; height: 100%; fill: none; stroke: currentColor }
 line, polyline, path { vector-effect: non-scaling-stroke }

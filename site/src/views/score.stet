@@ -13,10 +13,21 @@ const width = phrase_beats + 1
 
 pub view Score() {
   <div class="score">
-    for part in Part.all if session.tune.voice(part).is_on { <VoiceLane part={part}/> }
-    if session.tune.has_drums { <DrumLane/> }
+    for part in Part.all {
+      if session.tune.voice(part).is_on {
+        <VoiceLane part={part}/>
+      } else {
+        <EmptyLane name={part.name} label={part.label}/>
+      }
+    }
+    if session.tune.has_drums { <DrumLane/> } else { <EmptyLane name="drums" label="Drums"/> }
     <Scrubber/>
   </div>
+}
+
+// What's switched off keeps its place, so that the score's height never changes.
+view EmptyLane(name: Literal, label: Str) {
+  <div class="off {name}"><p>{label} <small>"off"</small></p></div>
 }
 
 view VoiceLane(part: Part) {

@@ -1,3 +1,6 @@
+/* steady.stet makes this room. */
+.panel { margin-top: var(--room-above, 0px) }
+
 .tuning { display: grid; grid-template-columns: 5rem 1fr; gap: 0.5rem }
 
 .voice { display: flex; flex-wrap: wrap; align-items: center; justify-content: space-between; gap: 0.5rem; padding-top: 0.75rem; border-top: 1px solid var(--edge); --primary: var(--color) }
@@ -12,6 +15,10 @@
 .first-drum { display: flex; align-items: center; gap: 0.5rem; white-space: nowrap }
 .first-drum select { font-size: 1rem }
 .first-drum + small { flex-basis: 100% }
+
+/* The row is as tall without the select as with it. */
+.drums .name { min-height: 2rem }
+@media (pointer: coarse) { .drums .name { min-height: 2.75rem } }
 
 .picker { flex-basis: 100%; display: flex; flex-wrap: wrap; gap: 0.3rem }
 .picker button { min-height: 1.75rem; padding: 0 0.6rem; border: 1px solid var(--edge); border-radius: 1rem; background: none; color: var(--muted-foreground); font-size: 0.8rem }

@@ -3,6 +3,7 @@ import ../drums { Drum }
 import ../session
 import ../tune { Key, Part, Scale }
 import ../words { Treasure }
+import ./steady
 
 pub view Voices() {
   <section class="panel">
@@ -37,15 +38,11 @@ view VoiceControls(part: Part) {
   live voice = session.tune.voice(part)
 
   <div class="voice {part.name}">
-    <label class="name">
-      <input
-        type="checkbox"
-        role="switch"
-        checked={@voice.is_on}
-        on.change={session.change((edit it) => it.voice(part).is_on = checked)}
-      />
-      {part.label}
-    </label>
+    <Switch
+      label={part.label}
+      is_on={@voice.is_on}
+      on.switch={session.change((edit it) => it.voice(part).is_on = value)}
+    />
     if @voice.is_on {
       <label class="holds">
         <input
@@ -59,6 +56,25 @@ view VoiceControls(part: Part) {
       <PilePicker part={part}/>
     }
   </div>
+}
+
+// It's held from the press, since that may enter a number that was being typed.
+view Switch(label: Str, is_on: Bool, on.switch: Bool) {
+  id: HtmlName = "switch-{label}"
+
+  <label class="name" on.pointerdown={steady.hold(id)}>
+    <input
+      id={id}
+      type="checkbox"
+      role="switch"
+      checked={is_on}
+      on.change={
+        steady.hold(id)
+        on.switch(checked)
+      }
+    />
+    {label}
+  </label>
 }
 
 view PilePicker(part: Part) {
@@ -91,15 +107,11 @@ view PilePicker(part: Part) {
 
 view DrumControls() {
   <div class="voice drums">
-    <label class="name">
-      <input
-        type="checkbox"
-        role="switch"
-        checked={session.tune.has_drums}
-        on.change={session.change((edit it) => it.has_drums = checked)}
-      />
-      "Drums"
-    </label>
+    <Switch
+      label="Drums"
+      is_on={session.tune.has_drums}
+      on.switch={session.change((edit it) => it.has_drums = value)}
+    />
     if session.tune.has_drums {
       <label class="first-drum">
         "First drum"

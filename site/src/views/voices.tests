@@ -45,6 +45,7 @@ test "only what's switched on is heard and drawn" {
   add_handfuls(tab, 2)
   expect heard()[1].notes.map(note => note.part) == [:harmony, :bass] and heard()[1].strikes == []
   expect tab.count(css(".lane")) == 2 and tab.count(css(".struck")) == 0
+  expect text_of(tab, ".score .off") == "Melody off | Drums off"
 }
 
 fn open_elevenses() -> BrowserTab {
@@ -192,4 +193,21 @@ test "no switch moves as they're all switched off and on, in any window and at a
       expect_to_stay_put(tab, switch)
     }
   }
+}
+
+test "a switch is let go once the page is scrolled or another control is pressed" {
+  set_time_limit(2m)
+  tab = open_phone()
+  tab.click("Melody")
+  scroll_until(tab, "Add a pile", 400.0)
+  point = middle_of(tab, "Add a pile")
+  wait(100ms)
+  expect middle_of(tab, "Add a pile") == point
+
+  tab.resize(800, 4000)
+  tab.click("Bass")
+  point_in_tall_window = middle_of(tab, "Add a pile")
+  Pointer.mouse.click(tab, point_in_tall_window)
+  wait(100ms)
+  expect middle_of(tab, "Add a pile") == point_in_tall_window
 }
