@@ -5,20 +5,16 @@ A page test can't do this, since it only sees what a fake speaker is given. What
 worked out from the total by plain division.
 """
 import json
-import math
 import random
 import unittest
 from pathlib import Path
 
 from shared.chromium import report_from
+from shared.sounds import DRUMS, beats_of, name_of, times_of
 
 LISTENER = Path(__file__).parent / "speaker" / "listener.js"
 
-# An instrument is known by the length of its sound, in milliseconds. A voice has the pitch that
-# it's made at, and the pitch of each of its steps in D major pentatonic.
-DRUMS = {50: "shaker", 110: "bongo", 180: "conga", 280: "tom",
-         380: "kick", 650: "taiko", 1100: "thunder", 2600: "gong"}
-VOICES = {1600: ("melody", 72), 3000: ("harmony", 60), 4000: ("bass", 42)}
+# The pitch of each of a voice's steps in D major pentatonic.
 PITCHES = {
     "melody": [62, 64, 66, 69, 71, 74, 76, 78, 81, 83, 86],
     "harmony": [50, 52, 54, 57, 59, 62, 64, 66, 69, 71, 74],
@@ -54,23 +50,6 @@ def expected_at(total, is_first=False):
 
 def expected_run(start, beats):
     return [expected_at(start + beat * HANDFUL, is_first=beat == 1) for beat in range(1, beats + 1)]
-
-
-def name_of(sound):
-    length = round(sound["seconds"] * 1000)
-    if length in DRUMS and sound["speed"] == 1:
-        return DRUMS[length]
-    voice, made_at = VOICES[length]
-    return f"{voice} {round(made_at + 12 * math.log2(sound['speed']), 2):g}"
-
-
-def times_of(sounds):
-    return list(dict.fromkeys(sound["start"] for sound in sounds))
-
-
-def beats_of(sounds):
-    return [sorted(name_of(sound) for sound in sounds if sound["start"] == time)
-            for time in times_of(sounds)]
 
 
 def listen(*steps):

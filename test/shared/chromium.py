@@ -1,4 +1,5 @@
 """Opens the built page in Chromium, for the scripts that test it."""
+import contextlib
 import http.server
 import json
 import os
@@ -7,17 +8,20 @@ import shutil
 import subprocess
 import tempfile
 import threading
+import time
 from pathlib import Path
 
 SITE = Path(os.environ["SITE"])
 CHROMIUM = (os.environ.get("CHROME") or os.environ.get("CHROME_PATH")
             or next(filter(None, map(shutil.which, ["chromium", "chrome", "google-chrome"]))))
 
+# Chromium's sandbox can't start as root, and it loads nothing but this site.
+COMMAND = [CHROMIUM, "--headless", "--no-sandbox", "--disable-background-networking"]
 
-def report_from(script, link, timeout=120):
-    """Opens the tune in this link, with a script that runs before the page's own. Returns the JSON
-    that the script posts."""
-    reports = queue.Queue()
+
+@contextlib.contextmanager
+def serve(script, reports=None):
+    """Serves the page with a script that runs before its own, and gives its address."""
 
     class Handler(http.server.SimpleHTTPRequestHandler):
         def __init__(self, *arguments):
@@ -45,21 +49,87 @@ def report_from(script, link, timeout=120):
         def log_message(self, *_):
             pass
 
-    with http.server.ThreadingHTTPServer(("127.0.0.1", 0), Handler) as server, \
-            tempfile.TemporaryDirectory(ignore_cleanup_errors=True) as profile:
+    with http.server.ThreadingHTTPServer(("127.0.0.1", 0), Handler) as server:
         threading.Thread(target=server.serve_forever, daemon=True).start()
-        # Chromium's sandbox can't start as root, and it loads nothing but this site.
+        try:
+            yield f"http://127.0.0.1:{server.server_port}/?"
+        finally:
+            server.shutdown()
+
+
+def report_from(script, link, timeout=120):
+    """Opens the tune in this link, with a script that runs before the page's own. Returns the JSON
+    that the script posts."""
+    reports = queue.Queue()
+    with serve(script, reports) as address, \
+            tempfile.TemporaryDirectory(ignore_cleanup_errors=True) as profile:
         browser = subprocess.Popen(
-            [CHROMIUM, "--headless", "--no-sandbox", "--disable-background-networking",
-             "--autoplay-policy=no-user-gesture-required",
-             f"--user-data-dir={profile}", f"http://127.0.0.1:{server.server_port}/?tune={link}"],
+            [*COMMAND, "--autoplay-policy=no-user-gesture-required",
+             f"--user-data-dir={profile}", f"{address}tune={link}"],
             stderr=subprocess.DEVNULL)
         try:
             report = reports.get(timeout=timeout)
         finally:
             browser.terminate()
             browser.wait()
-            server.shutdown()
 
     assert "error" not in report, report["error"]
     return report
+
+
+class Tab:
+    """A page that's worked through Chromium's DevTools protocol, so its input counts as a person's."""
+
+    def __init__(self, browser):
+        self.browser, self.session, self.unread, self.sent = browser, {}, b"", 0
+        target = self.send("Target.createTarget", url="about:blank")
+        self.session = self.send("Target.attachToTarget", **target, flatten=True)
+
+    def send(self, method, **params):
+        self.sent += 1
+        message = {"id": self.sent, "method": method, "params": params, **self.session}
+        self.browser.stdin.write(json.dumps(message).encode() + b"\0")
+        while True:
+            while b"\0" not in self.unread:
+                more = self.browser.stdout.read(65536)
+                assert more, "Chromium has gone"
+                self.unread += more
+            line, self.unread = self.unread.split(b"\0", 1)
+            reply = json.loads(line)
+            if reply.get("id") == self.sent:
+                assert "error" not in reply, reply
+                return reply["result"]
+
+    def ask(self, expression):
+        reply = self.send("Runtime.evaluate", expression=expression, returnByValue=True)
+        assert "exceptionDetails" not in reply, reply
+        return reply["result"].get("value")
+
+    def wait_for(self, condition):
+        deadline = time.monotonic() + 30
+        while not self.ask(f"Boolean({condition})"):
+            assert time.monotonic() < deadline, f"it never came true that {condition}"
+            time.sleep(0.02)
+
+
+@contextlib.contextmanager
+def open_tab(script, width, height, is_phone):
+    """Opens the page in a new browser, which has its usual rule on when sound may start."""
+    with serve(script) as address, \
+            tempfile.TemporaryDirectory(ignore_cleanup_errors=True) as profile, \
+            subprocess.Popen(
+                # The protocol's pipes are files 3 and 4.
+                ["sh", "-c", 'exec "$@" 3<&0 4>&1 >/dev/null 2>&1', "sh", *COMMAND,
+                 "--autoplay-policy=document-user-activation-required",
+                 f"--user-data-dir={profile}", "--remote-debugging-pipe"],
+                stdin=subprocess.PIPE, stdout=subprocess.PIPE, bufsize=0) as browser:
+        try:
+            tab = Tab(browser)
+            tab.send("Emulation.setDeviceMetricsOverride",
+                     width=width, height=height, deviceScaleFactor=1, mobile=is_phone)
+            tab.send("Emulation.setTouchEmulationEnabled", enabled=is_phone)
+            tab.send("Page.navigate", url=address)
+            tab.wait_for("document.querySelector('.picks li')")
+            yield tab
+        finally:
+            browser.terminate()

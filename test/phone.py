@@ -1,0 +1,79 @@
+#!/usr/bin/env python3
+"""Touches the built page on an emulated phone, with Chromium's real sound and its usual rule on when
+that may start. A page test has a fake speaker, and its swipes never glide."""
+import time
+import unittest
+
+from shared.chromium import open_tab
+from shared.sounds import beats_of
+
+LISTENER = """
+const sounds = []
+const start = AudioBufferSourceNode.prototype.start
+AudioBufferSourceNode.prototype.start = function (time) {
+  sounds.push({ source: this, start: time })
+  start.call(this, time)
+}
+const has_begun = ({ source, start }) => source.context.currentTime >= start
+const describe = ({ source, start }) =>
+  ({ start, seconds: source.buffer.duration, speed: source.playbackRate.value })
+"""
+
+# In Pocket money, 288 has E4, E3 and E2, and 297 has A4, E3 and E2.
+AT_288 = sorted(["melody 64", "harmony 52", "bass 40", "shaker", "bongo", "conga", "tom"])
+AT_297 = sorted(["melody 69", "harmony 52", "bass 40"])
+
+
+class Phone(unittest.TestCase):
+    def setUp(self):
+        opening = open_tab(LISTENER, 390, 844, is_phone=True)
+        self.tab = opening.__enter__()
+        self.addCleanup(opening.__exit__, None, None, None)
+
+    def box(self, selector):
+        return self.tab.ask(f"document.querySelector('{selector}').getBoundingClientRect().toJSON()")
+
+    def beat(self, number):
+        score = self.box(".scrubber input")
+        return score["x"] + 0.5 + (score["width"] - 1) * number / 64, score["y"] + 60
+
+    def touch(self, *path):
+        for number, (x, y) in enumerate(path):
+            kind = "touchMove" if number else "touchStart"
+            self.tab.send("Input.dispatchTouchEvent", type=kind, touchPoints=[{"x": x, "y": y}])
+        self.tab.send("Input.dispatchTouchEvent", type="touchEnd", touchPoints=[])
+
+    def drag(self, beats):
+        self.touch(*[self.beat(number) for number in beats])
+
+    def tap(self, selector):
+        box = self.box(selector)
+        self.touch((box["x"] + box["width"] / 2, box["y"] + box["height"] / 2))
+
+    def total(self):
+        return self.tab.ask("document.querySelector('#total').textContent")
+
+    def heard(self):
+        """Waits until all that has been sent to the speaker has begun, and gives it beat by beat."""
+        self.tab.wait_for("sounds.length")
+        sent = f"sounds.slice(0, {self.tab.ask('sounds.length')})"
+        self.tab.wait_for(f"{sent}.every(has_begun)")
+        return beats_of(self.tab.ask(f"{sent}.map(describe)"))
+
+    def test_a_first_tap_sounds_its_beat_and_play_goes_on_from_it(self):
+        self.touch(self.beat(32))
+        self.assertEqual((self.heard(), self.total()), ([AT_288], "288"))
+        time.sleep(2)
+        self.tap(".play")
+        self.tab.wait_for(f"sounds.length > {len(AT_288)}")
+        self.assertEqual(self.heard()[:2], [AT_288, AT_297])
+
+    def test_a_first_drag_is_never_heard_and_play_begins_with_the_next_beat_alone(self):
+        self.drag(range(33))
+        time.sleep(2)
+        self.assertEqual(self.total(), "288")
+        self.tap(".play")
+        self.assertEqual(self.heard()[0], AT_297)
+
+
+unittest.main()
