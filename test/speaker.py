@@ -122,6 +122,45 @@ class RealSpeaker(unittest.TestCase):
         self.assertGreaterEqual(min(round(b - a, 6) for a, b in zip(times, times[1:])), 0.1)
         self.assertEqual(beats - earlier, 10, "the tempo didn't come back")
 
+    def test_whatever_is_pressed_while_theres_no_sound_none_of_it_is_saved_up_for_later(self):
+        dice, steps, spells = random.Random(1), [["type", "#jump", "130"], ["click", "Jump"]], []
+        presses = [["click", label] for label in
+                   ["Add one handful", "Take a handful back", "Jump"]] + [["choose", ".play"]] * 3
+        for _ in range(60):
+            stop, go = dice.choice([(["card_speed", 0], ["card_speed", 1]),
+                                    (["interrupt", True], ["interrupt", False])])
+            steps += [["wait", dice.choice([20, 400])], stop, ["wait", 200]]
+            for _ in range(dice.randrange(1, 12)):
+                press = dice.choice(presses + [["type", SCORE, str(dice.randrange(65))]] * 3)
+                steps += [press, ["wait", dice.choice([16, 16, 150, 1500])]]
+            spells.append(len(steps))
+            steps += [go, ["wait", 400], ["click", "Add one handful"], ["wait", 400]]
+        sounds, places = listen_and_watch(*steps)
+
+        for end in spells:
+            place = places[end]
+            late = [sound for sound in sounds if sound["step"] < end and sound["began"] > place["time"]]
+
+            # One beat may wait for the sound: the last that was asked for, and if the dragon isn't
+            # waiting with it, for only a second.
+            if late:
+                self.assertEqual(len({sound["asked"] for sound in late}), 1, late)
+                self.assertEqual(len(set(map(name_of, late))), len(late))
+                later_presses = [steps[number] for number in range(late[0]["step"] + 1, end)]
+                self.assertNotIn(["click", "Add one handful"], later_presses)
+                paused = next((earlier["time"] for earlier in reversed(places[late[0]["step"]:end])
+                               if earlier["is_playing"]), late[0]["asked"])
+                self.assertLessEqual(place["time"] - paused, 1000)
+
+            # With the sound back, a step is heard again.
+            self.assertIn(f"melody {pitch_at(int(places[end + 2]['total']), 'melody')}",
+                          [name_of(sound) for sound in sounds if sound["step"] == end + 2])
+
+    def test_a_beat_waits_for_a_sound_card_thats_slow_to_start(self):
+        sounds = listen(["card_speed", 0], ["type", SCORE, "5"], ["wait", 800],
+                        ["card_speed", 1], ["wait", 2000])
+        self.assertEqual(beats_of(sounds), [expected_at(185, True)])
+
     def test_a_jump_and_the_steps_after_it_sound_their_counts(self):
         count = 10**100 + 30
         step = [["wait", 300], ["click", "Add one handful"]]

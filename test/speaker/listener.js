@@ -33,12 +33,32 @@ async function wait(milliseconds) {
 let card = { speed: 1, since: 0, reading: 0 }
 const cardTime = () => card.reading + (now - card.since) * card.speed
 
+// Notes when, by the page's clock, each sound began that the card has reached.
+function noteBeginnings() {
+  for (const sound of sounds) {
+    if (sound.start * 1000 >= cardTime() || sound.is_withdrawn) continue
+    sound.began ??= card.since + (sound.start * 1000 - card.reading) / card.speed
+  }
+}
+
+function setSpeed(speed) {
+  noteBeginnings()
+  card = { speed, since: now, reading: cardTime() }
+}
+
+// As for a phone call. The page can't resume its sound until that's over.
+let isInterrupted = false
+
 // This has the real nodes, on that clock. Like a real one, it may be silent until it's resumed.
 window.AudioContext = class extends OfflineAudioContext {
   constructor() { super(2, 1, 44100) }
   get currentTime() { return cardTime() / 1000 }
+  get state() { return this.isResumed && !isInterrupted ? "running" : "suspended" }
   async resume() { this.isResumed = true }
 }
+
+// The steps are taken for a person's, so sound is allowed.
+Object.defineProperty(navigator.userActivation, "hasBeenActive", { value: true })
 
 // A worker doesn't keep that clock, so the page has to do without.
 delete window.Worker
@@ -56,17 +76,24 @@ overhear(AudioParam, "setTargetAtTime", (gain, level, time) => {
   if (level == 0) dampings.set(gain, time)
 })
 overhear(AudioBufferSourceNode, "start", (source, start) => {
-  sounds.push({ source, start, sent: source.context.currentTime, step: places.length })
+  sounds.push({ source, start, sent: source.context.currentTime, asked: now, step: places.length })
+})
+overhear(AudioScheduledSourceNode, "stop", source => {
+  noteBeginnings()
+  const sound = sounds.find(sound => sound.source == source)
+  sound.is_withdrawn = sound.began === undefined
 })
 
 function reachesTheEar(node) {
   return node == node.context.destination || (outputs.get(node) ?? []).some(reachesTheEar)
 }
 
-function describe({ source, start, sent, step }) {
+function describe({ source, start, sent, asked, began, step }) {
   return {
     start,
     sent,
+    asked,
+    began,
     step,
     seconds: source.buffer.duration,
     speed: source.playbackRate.value,
@@ -78,6 +105,7 @@ function describe({ source, start, sent, step }) {
 function place() {
   const text = selector => document.querySelector(selector).textContent
   return {
+    time: now,
     total: text("#total").replaceAll(",", ""),
     is_playing: text(".play") == "Pause",
     searched: document.querySelector("#search-outcome")?.textContent,
@@ -87,7 +115,11 @@ function place() {
 const actions = {
   wait,
   stall(milliseconds) { now += milliseconds },
-  card_speed(speed) { card = { speed, since: now, reading: cardTime() } },
+  card_speed: setSpeed,
+  interrupt(isOn) {
+    isInterrupted = isOn
+    setSpeed(isOn ? 0 : 1)
+  },
   click(label) {
     const buttons = [...document.querySelectorAll("button")]
     buttons.find(button => (button.ariaLabel ?? button.textContent) == label).click()
@@ -113,7 +145,8 @@ async function report() {
     await wait(0)
     places.push(place())
   }
-  return { sounds: sounds.map(describe), places }
+  noteBeginnings()
+  return { sounds: sounds.filter(sound => !sound.is_withdrawn).map(describe), places }
 }
 
 report()
