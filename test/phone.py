@@ -5,7 +5,7 @@ import time
 import unittest
 
 from shared.chromium import open_tab
-from shared.sounds import beats_of
+from shared.sounds import beats_of, name_of
 
 LISTENER = """
 const sounds = []
@@ -74,6 +74,30 @@ class Phone(unittest.TestCase):
         self.assertEqual(self.total(), "288")
         self.tap(".play")
         self.assertEqual(self.heard()[0], AT_297)
+
+    def test_once_sound_is_allowed_a_drag_sounds_each_beat_that_it_passes(self):
+        self.drag(range(9))
+        self.drag([20, *range(26, 33)])
+        sounds = map(name_of, self.tab.ask("sounds.map(describe)"))
+
+        # The digit sums of 234 to 288 are 5, 5, 4, 6, 6, 8 and 2.
+        self.assertEqual([sound for sound in sounds if sound.startswith("melody")],
+                         [f"melody {pitch}" for pitch in [72, 72, 69, 74, 74, 79, 64]])
+
+    def test_a_finger_that_stops_the_page_from_gliding_goes_to_no_beat(self):
+        self.tab.ask("""addEventListener("touchstart", touch => {
+          window.is_caught = touch.target.matches(".scrubber input") && !touch.cancelable
+        }, { passive: false })""")
+
+        # On a busy machine, the glide may be over before the finger lands.
+        for beat in range(1, 21):
+            self.tab.ask("scrollTo(0, 0)")
+            before, (x, y) = self.total(), self.beat(beat)
+            self.touch(*[(x, y - 40 * step) for step in range(4)])
+            self.touch(self.beat(beat))
+            if self.tab.ask("is_caught"):
+                return self.assertEqual(self.total(), before)
+        self.fail("the page was never caught gliding")
 
 
 unittest.main()

@@ -14,6 +14,8 @@ pub FakeSpeaker is Speaker {
   fn play(self, _beat: Beat, _gap: Duration?) {}
 
   fn begin_afresh(self) {}
+
+  fn drop_unheard(self) {}
 }
 
 // Adds 7 coins on each beat, into piles of 4, 3, 2, 4 and 2, in C major pentatonic. The melody

@@ -73,6 +73,7 @@ pub fn pause() {
   @is_playing = false
   @is_waiting_for_sound = false
   Speaker.play(Beat.rest(), @tune.beat_length())
+  give_up_on_sound()
 }
 
 pub fn play_or_pause() {
@@ -168,4 +169,13 @@ fn count_on(gap: Duration?) {
 fn sound(gap: Duration?) {
   Speaker.play(@beat, gap)
   @last_heard = @playhead.total()
+  if not @is_playing { give_up_on_sound() }
+}
+
+// Only a dragon that's playing waits for the sound. Otherwise a beat is heard soon, or never.
+action give_up_on_sound() {
+  restart if running
+
+  await sleep(longest_quiet_wait)
+  if not @is_playing { Speaker.drop_unheard() }
 }

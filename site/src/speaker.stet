@@ -8,20 +8,28 @@ const usual_lead = 0.07
 const least_lead = 0.005
 const most_lead = 0.15
 
+// The sound's clock moves in steps, so it has only stalled once it has lost this many seconds.
+const longest_tick = 0.1
+
 pub port Speaker {
   // A browser only allows sound after a click or a key press, so call this from one. It returns
-  // false if there's no way to make sound.
+  // false if there's no way to make sound. If the sound has stalled, the beats that were waiting
+  // for it are dropped, to make way for the next.
   wake() -> Bool
 
   // Whether it's time to send the beat that comes `gap` after the last one. The sound has a clock
   // of its own, which drifts from the page's, may be slow to start, and can stop.
   is_ready(gap: Duration) -> Bool
 
-  // Plays a beat `gap` after the last one, or as soon as it can if there's no gap to keep.
+  // Plays a beat `gap` after the last one, or as soon as it can if there's no gap to keep. If the
+  // browser doesn't allow sound yet, the beat is never heard.
   play(beat: Beat, gap: Duration?)
 
   // The next beat will sound all of its notes. One that it would have held may have faded long ago.
   begin_afresh()
+
+  // The beats that have been sent and haven't begun never will.
+  drop_unheard()
 }
 
 pub data BrowserSpeaker {}
@@ -29,6 +37,13 @@ pub data BrowserSpeaker {}
 var context: AudioContext? = none
 var synth: Synth? = none
 var last_start = 0.0
+
+// What the sound's clock read when a beat last found it moving or stalled, and the page's time
+// then.
+var last_tick = (0.0, Clock.monotonic())
+
+// A stall lasts for as long as the sound's clock still reads this.
+var stalled_at: F64? = none
 
 pub BrowserSpeaker is Speaker {
   fn wake(self) -> Bool { open() }
@@ -38,6 +53,8 @@ pub BrowserSpeaker is Speaker {
   fn play(self, beat: Beat, gap: Duration?) { schedule(beat, gap) }
 
   fn begin_afresh(self) { hold_nothing() }
+
+  fn drop_unheard(self) { withdraw() }
 }
 
 fn open() -> Bool {
@@ -48,8 +65,25 @@ fn open() -> Bool {
     @context = opened
   }
 
+  if has_stalled() { withdraw() }
   resume()
   true
+}
+
+fn has_stalled() -> Bool {
+  opened = @context else return false
+  (reading, read_at) = @last_tick
+  now = opened.current_time
+  lost = (Clock.monotonic() - read_at).float_seconds() - (now - reading)
+  if opened.state != :running or lost > longest_tick { @stalled_at = now }
+  @stalled_at == now
+}
+
+// A finger that's still on the screen doesn't count as a click.
+fn is_allowed(opened: AudioContext) -> Bool {
+  opened.state == :running
+    or not window.supports("UserActivation")
+    or navigator.user_activation.has_been_active
 }
 
 action resume() {
@@ -66,12 +100,22 @@ fn has_caught_up(gap: Duration) -> Bool {
 
 fn schedule(beat: Beat, gap: Duration?) {
   opened = @context else return
-  @last_start = start_time(@last_start, gap, opened.current_time)
+  if not is_allowed(opened) { return }
+  now = opened.current_time
+
+  // A pause's rest mustn't hide that the beat before it is overdue.
+  is_news = now != @last_tick.0 or now == @stalled_at
+  if is_news and beat != Beat.rest() { @last_tick = (now, Clock.monotonic()) }
+  @last_start = start_time(@last_start, gap, now)
   if edit @synth is some(player) { player.play(beat, @last_start) }
 }
 
 fn hold_nothing() {
   if edit @synth is some(player) { player.begin_afresh() }
+}
+
+fn withdraw() {
+  if edit @synth is some(player) { player.withdraw() }
 }
 
 // A beat that's too late to keep its place sets the rhythm going again.

@@ -22,6 +22,8 @@ fn damping_seconds(part: Part) -> F64 {
 
 data Ringing { pitch: Int, damper: GainNode, can_hold: Bool = true }
 
+data Cue { source: AudioBufferSourceNode, time: F64 }
+
 pub type Synth {
   context: BaseAudioContext,
   output: AudioNode,
@@ -29,6 +31,8 @@ pub type Synth {
   drums: Map<Drum, AudioBuffer>,
   // The note that each voice is ringing with.
   ringing: Map<Part, Ringing> = Map(),
+  // The sounds that hadn't begun when the last beat was sent.
+  cues: List<Cue> = [],
 }
 
 pub fn Synth.new(context: BaseAudioContext) -> Synth {
@@ -42,6 +46,7 @@ pub fn Synth.new(context: BaseAudioContext) -> Synth {
 }
 
 pub fn Synth.play(edit self, beat: Beat, time: F64) {
+  @forget_begun()
   for part in Part.all {
     note = beat.note_for(part)
     if note is some(held) and @is_holding(held) { continue }
@@ -54,6 +59,19 @@ pub fn Synth.play(edit self, beat: Beat, time: F64) {
 
 pub fn Synth.begin_afresh(edit self) {
   for _, edit note in @ringing { note.can_hold = false }
+}
+
+// Takes back every sound that hasn't begun.
+pub fn Synth.withdraw(edit self) {
+  @forget_begun()
+  if not @cues.is_empty() { @begin_afresh() }
+  for cue in @cues { cue.source.stop() }
+  @cues.clear()
+}
+
+fn Synth.forget_begun(edit self) {
+  now = @context.current_time
+  @cues.retain(cue => cue.time > now)
 }
 
 // After a pause or a jump, a note that should be held isn't ringing yet, and has to be started.
@@ -77,10 +95,11 @@ fn Synth.damp(edit self, part: Part, time: F64) {
   note.damper.gain.set_target_at_time(0, time, damping_seconds(part))
 }
 
-fn Synth.start(self, sound: AudioBuffer, time: F64, destination: AudioNode, speed: F64 = 1.0) {
+fn Synth.start(edit self, sound: AudioBuffer, time: F64, destination: AudioNode, speed: F64 = 1.0) {
   source = AudioBufferSourceNode(@context, buffer: sound, playback_rate: speed)
   source.connect(destination)
   source.start(time)
+  @cues.push(Cue { source, time })
 }
 
 fn buffer_of(context: BaseAudioContext, samples: [F32]) -> AudioBuffer {
