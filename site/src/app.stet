@@ -6,6 +6,7 @@ import ./views/cave { Cave }
 import ./views/counting { Counting }
 import ./views/help
 import ./views/nearby { Nearby }
+import ./views/offer
 import ./views/score { Score }
 import ./views/songs { Songs }
 import ./views/toolbar { Toolbar }
@@ -15,7 +16,7 @@ import ./views/wide_search { WideSearch }
 with Speaker = BrowserSpeaker {}
 
 view Page() {
-  <main class="dark" on.keydown={help.press(event)}>
+  <main class="dark" on.keydown={help.press(event)} on.pointerdown={offer.forget_press()}>
     <header class="masthead">
       <hgroup>
         <h1>"The Dragon Counts Aloud"</h1>

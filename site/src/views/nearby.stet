@@ -8,6 +8,7 @@ import ../survey { Survey, Trial, lead_part, survey }
 import ../tune { Part, Tune, slowest_tempo }
 import ../words { Treasure }
 import ./contour { Contour }
+import ./offer { OfferButton }
 
 var latest: Survey? = none
 
@@ -76,16 +77,17 @@ view Picks(survey: Survey, part: Part) {
   <ol class="picks">
     for rank, pick in survey.picks key rank {
       <li>
-        <button
+        <OfferButton
           class="plain trial"
           class.no-better={pick.rating.score <= survey.current.rating.score}
-          on.click={play(pick)}
+          offer={:trial(pick.tune, survey.current.tune)}
+          on.play={play(pick)}
         >
           <span class="title">
             <Icon name={icons.play}/>{difference(pick.tune, survey.current.tune)}
           </span>
           <Findings trial={pick} part={part}/>
-        </button>
+        </OfferButton>
       </li>
     }
   </ol>
@@ -115,16 +117,17 @@ view HandfulChart(survey: Survey) {
   <div class="chart">
     for place, trial in survey.by_handful key place {
       (handful, score) = (trial.tune.handful, trial.rating.score)
-      <button
+      <OfferButton
         class="plain"
         aria-label="Handful of {handful}, score {score}"
         aria-current={handful == survey.current.tune.handful}
-        on.click={play(trial)}
+        offer={:trial(trial.tune, survey.current.tune)}
+        on.play={play(trial)}
       >
         <span class="height">{score}</span>
         <span class="bar" style.--score={score}></span>
         <span class="tick">{handful}</span>
-      </button>
+      </OfferButton>
     }
   </div>
 }

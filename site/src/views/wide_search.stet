@@ -10,6 +10,7 @@ import ../subject { most_phrases }
 import ../survey { lead_part }
 import ../words { shortened }
 import ./contour { Contour }
+import ./offer { OfferButton }
 
 pub view WideSearch() {
   <section class="panel wide-search">
@@ -137,11 +138,12 @@ view FindCard(find: Find) {
   live pitches = find.pitches().flat_map(line => line)
   live is_yours = find.handful == session.tune.handful
 
-  <button
+  <OfferButton
     class="plain trial find"
     aria-current={@is_yours}
     aria-disabled={searching.is_out_of_date}
-    on.click={searching.play(find)}
+    offer={:find(find.handful, find.subject)}
+    on.play={searching.play(find)}
   >
     <span class="title">
       <Icon name={icons.play}/>
@@ -157,5 +159,5 @@ view FindCard(find: Find) {
         </span>
       }
     </span>
-  </button>
+  </OfferButton>
 }
