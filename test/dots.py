@@ -1,0 +1,44 @@
+#!/usr/bin/env python3
+"""Measures the drums' dots on the score of the built page. A page test only sees the size that the
+markup asks for, which a style sheet can overrule."""
+import unittest
+
+from shared.chromium import open_tab
+
+HELPERS = """
+const click = label => [...document.querySelectorAll("button")].find(it => it.textContent == label).click()
+const dots = () => Object.fromEntries([...document.querySelectorAll("[data-drum]")]
+  .map(path => [path.dataset.drum, parseFloat(getComputedStyle(path).strokeWidth)]))
+function choose(drum) {
+  const field = document.querySelector(".first-drum select")
+  field.value = drum
+  field.dispatchEvent(new Event("change", { bubbles: true }))
+}
+"""
+
+
+def dots_from(tab, first_drum):
+    """Chooses the first drum, and gives the width in pixels of each drum's dots."""
+    tab.ask(f"choose('{first_drum}')")
+    tab.wait_for(f"Object.keys(dots())[0] == '{first_drum}'")
+    return tab.ask("dots()")
+
+
+def open_song(tab, title):
+    tab.ask(f"click('{title}')")
+    tab.wait_for(f"document.querySelector('.songs [aria-pressed=true]')?.textContent == '{title}'")
+
+
+class Dots(unittest.TestCase):
+    def test_on_a_phone_elevenses_has_bigger_dots_with_bigger_drums(self):
+        with open_tab(HELPERS, 390, 844, is_phone=True) as tab:
+            open_song(tab, "Elevenses")
+            shaker, bongo, taiko = [dots_from(tab, drum) for drum in ["shaker", "bongo", "taiko"]]
+        self.assertLess(shaker["shaker"], shaker["bongo"])
+        self.assertEqual(bongo["bongo"], shaker["bongo"])
+        self.assertLess(bongo["bongo"], bongo["conga"])
+        self.assertLess(bongo["conga"], taiko["taiko"])
+        self.assertLess(taiko["taiko"], taiko["thunder"])
+
+
+unittest.main()
