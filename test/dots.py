@@ -4,6 +4,7 @@ markup asks for, which a style sheet can overrule."""
 import unittest
 
 from shared.chromium import open_tab
+from shared.sounds import DRUMS
 
 HELPERS = """
 const click = label => [...document.querySelectorAll("button")].find(it => it.textContent == label).click()
@@ -39,6 +40,23 @@ class Dots(unittest.TestCase):
         self.assertLess(bongo["bongo"], bongo["conga"])
         self.assertLess(bongo["conga"], taiko["taiko"])
         self.assertLess(taiko["taiko"], taiko["thunder"])
+
+    def test_at_any_width_each_drum_has_its_own_size_whichever_pile_strikes_it(self):
+        drums = list(DRUMS.values())
+
+        # The layout changes at 704 and at 1056.
+        for width in [320, 390, 704, 705, 1056, 1057, 1440]:
+            with self.subTest(width=width), open_tab(HELPERS, width, 844, width < 700) as tab:
+                open_song(tab, "Binary stairs")
+                all_eight = tab.ask("dots()")
+                sizes = [all_eight[drum] for drum in drums]
+                self.assertEqual(sizes, sorted(set(sizes)))
+                if width > 704:
+                    self.assertEqual(sizes, [2.5, 3.25, 4, 4.75, 5.5, 6.25, 7, 7.75])
+
+                open_song(tab, "Elevenses")
+                for first_drum in drums[:6]:
+                    self.assertLessEqual(dots_from(tab, first_drum).items(), all_eight.items())
 
 
 unittest.main()
