@@ -39,5 +39,5 @@ path { stroke-linecap: round }
 @media (max-width: 44rem) {
   .score { --labels: 3.9rem }
   p { padding-left: 0.5rem; font-size: 0.72rem }
-  path { stroke-width: 3.5 }
+  path { stroke-width: calc(1.8px + var(--rank) * 0.42px) }
 }

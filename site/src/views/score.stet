@@ -83,6 +83,7 @@ view DrumLane() {
           data-drum={drum.name}
           d={dots(drum, level)}
           stroke-width={2.5 + 0.75 * F64(Int(drum))}
+          style.--rank={Int(drum)}
         />
       }
     </svg>
