@@ -17,7 +17,7 @@
 .first-drum + small { flex-basis: 100% }
 
 /* The row is as tall without the select as with it. */
-.drums .name { min-height: 2rem }
+.drums .name { min-height: 2rem; align-content: center }
 @media (pointer: coarse) { .drums .name { min-height: 2.75rem } }
 
 .picker { flex-basis: 100%; display: flex; flex-wrap: wrap; gap: 0.3rem }
