@@ -34,3 +34,8 @@ test "a damaged link is refused" {
   )
   expect read_tune(sound_link.replace(good, bad)) is none
 }
+
+test "a link that's cut short within the bass's piles opens with those that are left" {
+  cut_short = read_tune(sound_link.replace(".on-hold-2", ".on-hold-"))
+  expect cut_short?.bass.follows.has(true) == false and cut_short?.sizes == [4, 3, 2]
+}

@@ -20,6 +20,14 @@ test "a voice can follow a single pile" {
   expect struck_pitches(heard(), :melody) == [67, 64, 62, 60]
 }
 
+test "a voice remembers whether it followed a pile that's removed and added again" {
+  tab = open_tab("/")
+  for _ in 0..3 { tab.click("Remove a pile") }
+  tab.click("Add a pile")
+  expect text_of(tab, ".voice:is(.harmony, .bass) [aria-pressed=true]") == "chests"
+  expect tab.is_visible("With no piles, the bass stays on one note.")
+}
+
 test "the key and the scale change the pitches" {
   tab = open_sevens()
   tab.type("Key", "A")
