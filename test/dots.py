@@ -53,6 +53,8 @@ class Dots(unittest.TestCase):
                 self.assertEqual(sizes, sorted(set(sizes)))
                 if width > 704:
                     self.assertEqual(sizes, [2.5, 3.25, 4, 4.75, 5.5, 6.25, 7, 7.75])
+                else:
+                    self.assertEqual(sizes, [1.8, 2.22, 2.64, 3.06, 3.48, 3.9, 4.32, 4.74])
 
                 open_song(tab, "Elevenses")
                 for first_drum in drums[:6]:

@@ -35,6 +35,25 @@ test "the drums that light up are those of the piles that carried" {
   expect tab.count(css(".struck, .carry")) == 0
 }
 
+// This is README.md's example.
+test "a mountain in Waltz in threes strikes seven drums, and the next handful strikes none" {
+  tab = open_tab("/")
+  for control in ["Waltz in threes", "Pause"] { tab.click(control) }
+  earlier = heard().size
+  tab.type("Jump to any count", "2,187")
+  tab.click("Jump")
+  expect text_of(tab, "#speech, .lane b") == "1 mountain! | A3 | A2 | A1"
+  expect heard()[earlier].strikes == [:shaker, :bongo, :conga, :tom, :kick, :taiko, :thunder]
+  expect tab.count(css(".struck")) == 7
+
+  add_handfuls(tab, 1)
+  expect text_of(tab, "#total, #speech")
+    == "2,348 | 1 mountain, 1 cart, 2 chests, 2 bags, 2 stacks and 2 coins!"
+  expect text_of(tab, ".lane b") == "C5 | A2 | A1"
+  beat = heard()[earlier + 1]
+  expect beat.notes.map(note => note.is_struck) == [true, false, false] and beat.strikes == []
+}
+
 test "a handful can be taken back, and the count can begin again" {
   tab = open_sevens()
   add_handfuls(tab, 3)

@@ -24,6 +24,14 @@ fn save_sound(tab: BrowserTab) -> List<F64> {
   })
 }
 
+test "the file is named for its handful and piles, and has 64 beats and three seconds more" {
+  set_time_limit(2m)
+  tab = open_tab("/")
+  seconds = F64(save_sound(tab).size) / F64(sample_rate)
+  expect tab.downloads()[0].name == "dragon-9-into-4-2-3-3-3.wav"
+  expect (seconds - 15.8).abs() < 0.001
+}
+
 // Each beat is a fifth of a second, and this is the first half of one.
 fn onset(samples: [F64], beat: Int) -> [F64] {
   start = (beat - 1) * sample_rate / 5

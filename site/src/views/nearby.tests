@@ -193,3 +193,30 @@ test "a double click plays only the card that was there first, as one step for U
   Pointer.mouse.click(tab, point)
   expect tab.address().starts_with("/?tune=4-2-2-2-3.8.")
 }
+
+test "Enter plays the card that has the focus, and then the one that has taken its place" {
+  tab = open_at_first_card()
+  tab.focus(css(first_card))
+  for tune in ["4-2-2-3-3.8.", "4-2-2-2-3.8."] {
+    tab.press("enter")
+    expect tab.address().starts_with("/?tune={tune}") and tab.is_visible("Pause")
+    wait(1s)
+  }
+}
+
+test "quick clicks on different bars each play, and each is a step for Undo" {
+  set_time_limit(2m)
+  tab = open_at_first_card()
+  for handful in ["3", "5", "7"] {
+    Pointer.mouse.click(tab, middle_of(tab, css(".chart [aria-label^='Handful of {handful},']")))
+    expect tab.value("Number of coins in a handful") == handful and tab.is_visible("Pause")
+    wait(333ms)
+  }
+
+  for handful in ["5", "3", "9"] {
+    tab.click("Undo")
+    expect tab.value("Number of coins in a handful") == handful
+  }
+
+  expect tab.is_disabled("Undo")
+}

@@ -67,6 +67,15 @@ test "a slide of the tempo is one step" {
   expect tab.value("Tempo") == "320" and tab.value("Number of coins in a handful") == "8"
 }
 
+test "Undo goes back 200 steps at most" {
+  set_time_limit(2m)
+  tab = open_tab("/")
+  for _ in 0..205 { tab.click("More coins in a handful") }
+  expect tab.value("Number of coins in a handful") == "214"
+  for _ in 0..200 { tab.click("Undo") }
+  expect tab.value("Number of coins in a handful") == "14" and tab.is_disabled("Undo")
+}
+
 test "a button with only an icon has a tooltip" {
   tab = open_sevens()
   tab.hover("Add one handful")

@@ -219,3 +219,20 @@ test "a switch is let go once the page is scrolled or another control is pressed
   wait(100ms)
   expect middle_of(tab, "Add a pile") == point_in_tall_window
 }
+
+test "the space bar keeps a switch still at the page's end, and leaves no gap once it's back on" {
+  set_time_limit(2m)
+  tab = open_phone()
+  page_height = tab.bounding_box(css("main")).height
+  scroll_until(tab, "Bass", 0.0)
+  tab.focus("Bass")
+  place = middle_of(tab, "Bass").1
+  for is_on in [false, true] {
+    tab.press("space")
+    wait(1s)
+    expect tab.is_checked("Bass") == is_on and (middle_of(tab, "Bass").1 - place).abs() <= 1.0
+  }
+
+  // A page scrolls by whole pixels, so the room at its foot rounds its height up to one.
+  expect tab.bounding_box(css("main")).height.ceil() == page_height.ceil()
+}

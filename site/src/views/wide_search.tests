@@ -107,6 +107,19 @@ test "a refusal gives its reason, and the finds stay" {
   expect text_of(tab, ".wide-search [role=alert]") == ""
 }
 
+test "a range that all shares a factor is refused, and a wider one is searched in the bass" {
+  tab = open_tab("/")
+  ask(tab, "2", "4", kind: :coprime)
+  expect text_of(tab, ".wide-search [role=alert]")
+    == "Every handful in that range shares a factor with a pile's size."
+  for switch in ["Melody", "Harmony"] { tab.click(switch) }
+  ask(tab, "1", "99", kind: :coprime)
+  wait(1s)
+  expect said(tab) == "The dragon tried 33 handfuls."
+  expect tab.has_text(css("#search-method"), "4 phrases of the bass")
+  expect finds(tab).starts_with("71 (86), 65 (85), 67 (85), 61 (84), ")
+}
+
 test "with every voice off it's refused, until one is switched on" {
   reason = "Every voice is off, so there's nothing to search for. Switch one on."
   tab = searched_tab()
