@@ -1,13 +1,14 @@
 import test_tabs { BrowserTab, open_tab, wait }
-import ./helpers { FakeSpeaker, add_handfuls, elevenses, heard, named_drums, open_sevens, text_of }
+import ./helpers {
+  FakeSpeaker, add_handfuls, elevenses, heard, jump, named_drums, open_sevens, text_of,
+}
 import ./speaker { Speaker }
 
 with test_tabs, Speaker = FakeSpeaker {}
 
 test "a tune outlasts a reload, and begins again from its start" {
   tab = open_sevens()
-  tab.type("Jump to any count", "2^70")
-  tab.click("Jump")
+  jump(tab, "2^70")
   tab.click("More coins in a handful")
   tab.click("Add one handful")
   wait(1s)

@@ -1,6 +1,6 @@
 import test_tabs { BrowserTab, css, open_tab, wait }
 import ./helpers {
-  open_phone, open_sevens, FakeSpeaker, add_handfuls, heard, struck_pitches, text_of,
+  FakeSpeaker, Swipe, add_handfuls, heard, jump, open_phone, open_sevens, struck_pitches, text_of,
 }
 
 with test_tabs, Speaker = FakeSpeaker {}
@@ -40,8 +40,7 @@ test "a mountain in Waltz in threes strikes seven drums, and the next handful st
   tab = open_tab("/")
   for control in ["Waltz in threes", "Pause"] { tab.click(control) }
   earlier = heard().size
-  tab.type("Jump to any count", "2,187")
-  tab.click("Jump")
+  jump(tab, "2,187")
   expect text_of(tab, "#speech, .lane b") == "1 mountain! | A3 | A2 | A1"
   expect heard()[earlier].strikes == [:shaker, :bongo, :conga, :tom, :kick, :taiko, :thunder]
   expect tab.count(css(".struck")) == 7
@@ -126,8 +125,7 @@ test "nothing spills over the side of a phone, even with every pile and a vast h
   tab = open_sevens()
   tab.resize(360, 740)
   tab.click("Binary stairs")
-  tab.type("Jump to any count", "10^999")
-  tab.click("Jump")
+  jump(tab, "10^999")
   wait(1s)
   expect not tab.overflows_horizontally(css("html"))
     and not tab.overflows_horizontally(css(".cave"))
@@ -151,18 +149,10 @@ fn state_of(tab: BrowserTab) -> Text {
   "{tab.address()} {text_of(tab, "#total, .play")} {sliders.join(" ")} {heard().size}"
 }
 
-// A finger may wander a few pixels to one side before it sets off up or down, on a slant.
-data Swipe { wander: F64 = 0.0, slant: F64 = 0.0, is_up: Bool }
-
 fn expect_only_to_scroll(tab: BrowserTab, controls: Str, index: Int, swipe: Swipe) {
-  (page, before) = (css("main"), state_of(tab))
-  tab.scroll_by(page, 0.0, tab.bounding_boxes(controls)[index].y - 400.0)
-  (control, corner) = (tab.bounding_boxes(controls)[index], tab.bounding_box(page))
-  (x, y) = (control.x - corner.x + control.width * 0.7, control.y - corner.y + control.height / 2.0)
-  tab.finger_down(page, x, y)
-  tab.finger_move(page, x + swipe.wander, y)
-  tab.finger_move(page, x + swipe.slant, y + if swipe.is_up { -80.0 } else { 80.0 })
-  tab.finger_up()
+  before = state_of(tab)
+  tab.scroll_by(css("main"), 0.0, tab.bounding_boxes(controls)[index].y - 400.0)
+  swipe.make(tab, tab.bounding_boxes(controls)[index], 0.7)
   expect state_of(tab) == before and tab.is_disabled("Undo")
 }
 
@@ -175,7 +165,9 @@ test "a swipe up or down changes nothing, whichever kind of control it begins on
   repeats = "li + li *, .rule + .rule *, :is(.songs, .chart, .picker) button + button"
   controls = css("main :is(input, select, button):not({repeats})")
   for index in 0..tab.count(controls) {
-    expect_only_to_scroll(tab, controls, index, Swipe { is_up: index % 2 == 0 })
+    expect_only_to_scroll(tab, controls, index, Swipe {
+      down: if index % 2 == 0 { -80.0 } else { 80.0 },
+    })
   }
 }
 
@@ -186,8 +178,8 @@ test "nor does a crooked one that begins on a slider" {
   sliders = css("[type=range]")
   for index in 0..tab.count(sliders) {
     for (wander, slant) in [(12.0, 12.0), (-12.0, 20.0), (3.0, -60.0), (0.0, 70.0)] {
-      for is_up in [true, false] {
-        expect_only_to_scroll(tab, sliders, index, Swipe { wander, slant, is_up })
+      for down in [-80.0, 80.0] {
+        expect_only_to_scroll(tab, sliders, index, Swipe { down, wander, slant })
       }
     }
   }

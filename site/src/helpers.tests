@@ -1,6 +1,6 @@
 // What the page tests share.
-import test_tabs { BrowserTab, css, open_blank_tab, open_tab, wait }
-import ./music { Beat }
+import test_tabs { BoundingBox, BrowserTab, css, open_blank_tab, open_tab, wait }
+import ./music { Beat, Note }
 import ./speaker { Speaker }
 import ./tune { Part }
 
@@ -59,10 +59,31 @@ pub fn struck_pitches(beats: [Beat], part: Part) -> List<Int> {
     .map(note => note.pitch)
 }
 
+// The notes that a voice began in these beats. It's what the tests check `line_after` against, so
+// it mustn't call that.
+pub fn line_in(beats: [Beat], part: Part) -> List<Note> {
+  var line = List<Note>()
+  for i, beat in beats {
+    if beat.note_for(part) is some(note) and (note.is_struck or i == 0) { line.push(note) }
+  }
+
+  line
+}
+
 pub fn text_of(tab: BrowserTab, selector: Str) -> Text { tab.texts(css(selector)).join(" | ") }
 
 pub fn add_handfuls(tab: BrowserTab, count: Int) {
   for _ in 0..count { tab.click("Add one handful") }
+}
+
+pub fn enter(tab: BrowserTab, field: Str, text: Str) {
+  tab.type(field, text)
+  tab.press_in(field, "enter")
+}
+
+pub fn jump(tab: BrowserTab, count: Str) {
+  tab.type("Jump to any count", count)
+  tab.click("Jump")
 }
 
 pub fn middle_of(tab: BrowserTab, target: Str) -> (F64, F64) {
@@ -93,4 +114,18 @@ pub fn Pointer.release(self, tab: BrowserTab) {
 pub fn Pointer.click(self, tab: BrowserTab, point: (F64, F64)) {
   @press(tab, point)
   @release(tab)
+}
+
+// A finger goes `down` the window, or up if that's negative. It may wander a few pixels to one side
+// before it sets off, and then end up off to one side by `slant`.
+pub data Swipe { down: F64, wander: F64 = 0.0, slant: F64 = 0.0 }
+
+// It begins halfway down a box, and a share of the way `across` it.
+pub fn Swipe.make(self, tab: BrowserTab, from: BoundingBox, across: F64) {
+  page = tab.bounding_box(css("main"))
+  (x, y) = (from.x - page.x + from.width * across, from.y - page.y + from.height / 2.0)
+  tab.finger_down(css("main"), x, y)
+  tab.finger_move(css("main"), x + @wander, y)
+  tab.finger_move(css("main"), x + @slant, y + @down)
+  tab.finger_up()
 }

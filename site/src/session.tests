@@ -1,7 +1,7 @@
 // Works the controls in any order, and compares the page with a model that only keeps a total.
 import test_tabs { BrowserTab, css, open_tab, wait }
 import ./drums { Drum }
-import ./helpers { FakeSpeaker, heard, text_of }
+import ./helpers { FakeSpeaker, enter, heard, text_of }
 
 with test_tabs, Speaker = FakeSpeaker {}
 
@@ -140,21 +140,16 @@ fn Model.follow(edit self, step: Step) {
   }
 }
 
-fn enter(tab: BrowserTab, field: Str, number: Int) {
-  tab.type(field, "{number}")
-  tab.press_in(field, "enter")
-}
-
 fn perform(tab: BrowserTab, step: Step, place: Place) {
   match step {
     :forward => tab.click("Add one handful")
     :back => tab.press_in("How it works", ",")
     :rewind => tab.click("Back to the start")
     :seek(beat) => tab.type("Beat of this phrase", "{beat}")
-    :jump(count) => enter(tab, "Jump to any count", count)
-    :jump_to_start => enter(tab, "Jump to any count", place.start)
-    :handful(handful) => enter(tab, "Number of coins in a handful", handful)
-    :stack(stack) => enter(tab, "Number of coins in a stack", stack)
+    :jump(count) => enter(tab, "Jump to any count", "{count}")
+    :jump_to_start => enter(tab, "Jump to any count", "{place.start}")
+    :handful(handful) => enter(tab, "Number of coins in a handful", "{handful}")
+    :stack(stack) => enter(tab, "Number of coins in a stack", "{stack}")
     :first_drum(drum) => tab.type("First drum", drum.label)
     :play_or_pause => {
       tab.click(css(".play"))

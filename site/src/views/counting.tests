@@ -1,13 +1,8 @@
 import test_tabs { BrowserTab, css, open_tab, role, wait }
-import ../helpers { open_sevens, FakeSpeaker, add_handfuls, heard, text_of }
+import ../helpers { FakeSpeaker, add_handfuls, enter, heard, open_sevens, text_of }
 import ../speaker { Speaker }
 
 with test_tabs, Speaker = FakeSpeaker {}
-
-fn enter(tab: BrowserTab, field: Str, text: Str) {
-  tab.type(field, text)
-  tab.press_in(field, "enter")
-}
 
 test "changing the piles sorts the same coins again" {
   tab = open_sevens()

@@ -1,6 +1,7 @@
 import test_tabs { BrowserTab, css, open_tab, wait }
-import ../helpers { Pointer, middle_of, open_sevens, FakeSpeaker, add_handfuls, heard, text_of }
-import ../music { Note }
+import ../helpers {
+  FakeSpeaker, Pointer, add_handfuls, heard, jump, line_in, middle_of, open_sevens, text_of,
+}
 import ../rating { rate }
 import ../speaker { Speaker }
 
@@ -21,11 +22,7 @@ fn expect_card_to_be_true(tab: BrowserTab, rank: Int, part: Part) {
   tab.click(css("{card} button"))
   wait(12s)
 
-  var line = List<Note>()
-  for i, beat in heard()[earlier..earlier + 64] {
-    if beat.note_for(part) is some(note) and (note.is_struck or i == 0) { line.push(note) }
-  }
-
+  line = line_in(heard()[earlier..earlier + 64], part)
   rating = rate(line)
   expect promised == "Score {rating.score} | {rating.repetition}% repeats · {rating.leaps}% leaps"
   expect drawn == List.filled_by(line.size, i => "{i},{-line[i].pitch}").join(" ")
@@ -40,8 +37,7 @@ test "a recommendation plays the notes that it was scored on, even from the midd
 
 test "that's so after a jump too, in another scale, with a voice that holds its notes" {
   tab = surveyed_tab()
-  tab.type("Jump to any count", "7^77")
-  tab.click("Jump")
+  jump(tab, "7^77")
   tab.type("Scale", "Hijaz")
   tab.click("Melody")
   tab.click("Harmony")

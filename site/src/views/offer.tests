@@ -1,6 +1,6 @@
 // However the page changes under a press, a card, a bar or a find plays only if it was pressed.
 import test_tabs { BrowserTab, css, open_tab, wait }
-import ../helpers { FakeSpeaker, Pointer, heard, middle_of }
+import ../helpers { FakeSpeaker, Pointer, enter, heard, middle_of }
 import ../speaker { Speaker }
 
 with test_tabs, Speaker = FakeSpeaker {}
@@ -9,8 +9,7 @@ with test_tabs, Speaker = FakeSpeaker {}
 fn open_busy_tab() -> BrowserTab {
   tab = open_tab("/")
   tab.resize(1440, 2400)
-  tab.type("Number of coins in a handful", "30")
-  tab.press("enter")
+  enter(tab, "Number of coins in a handful", "30")
   wait(1s)
   tab.type("From", "41")
   tab.click("Search")
@@ -26,20 +25,24 @@ fn offer_at(tab: BrowserTab, place: Str) -> Text {
   words[2]
 }
 
-type Press = mouse | finger | space_bar
+type Press = by(Pointer) | space_bar
+
+fn each_press() -> Press { each(Press.by(:mouse), Press.by(:finger), Press.space_bar) }
 
 fn hold_down(tab: BrowserTab, place: Str, press: Press, meanwhile: fn()) {
-  if press == :space_bar {
-    tab.focus(place)
-    tab.key_down("space")
-    meanwhile()
-    return tab.key_up("space")
+  match press {
+    :by(pointer) => {
+      pointer.press(tab, middle_of(tab, place))
+      meanwhile()
+      pointer.release(tab)
+    }
+    :space_bar => {
+      tab.focus(place)
+      tab.key_down("space")
+      meanwhile()
+      tab.key_up("space")
+    }
   }
-
-  pointer = if press == :mouse { Pointer.mouse } else { Pointer.finger }
-  pointer.press(tab, middle_of(tab, place))
-  meanwhile()
-  pointer.release(tab)
 }
 
 fn each_place() -> Text {
@@ -54,7 +57,7 @@ fn each_place() -> Text {
 
 test "a slow press plays what was pressed, if that's still there" {
   set_time_limit(2m)
-  (place, press) = (each_place(), each(Press.mouse, Press.finger, Press.space_bar))
+  (place, press) = (each_place(), each_press())
   tab = open_busy_tab()
   wait(1s)
   pressed = offer_at(tab, place)
@@ -64,7 +67,7 @@ test "a slow press plays what was pressed, if that's still there" {
 
 test "it never plays another that has come in its place" {
   set_time_limit(2m)
-  (place, press) = (each_place(), each(Press.mouse, Press.finger, Press.space_bar))
+  (place, press) = (each_place(), each_press())
   tab = open_busy_tab()
   pressed = offer_at(tab, place)
   hold_down(tab, place, press, () => {

@@ -1,6 +1,7 @@
 import test_tabs { BrowserTab, css, open_tab, wait }
 import ../helpers {
-  open_phone, open_sevens, FakeSpeaker, add_handfuls, elevenses, heard, struck_pitches, text_of,
+  FakeSpeaker, Swipe, add_handfuls, elevenses, heard, open_phone, open_sevens, struck_pitches,
+  text_of,
 }
 import ../speaker { Speaker }
 
@@ -79,14 +80,9 @@ test "a click on the score picks the beat that's under it" {
   }
 }
 
-// Swipes straight up or down from a point that's `across` the score, and expects the page to
-// scroll.
-fn swipe(tab: BrowserTab, across: F64, down: F64) {
+fn scroll_from_score(tab: BrowserTab, across: F64, down: F64) {
   before = tab.bounding_box(css(".score"))
-  (x, y) = (before.width * across, before.height / 2.0)
-  tab.finger_down(css(".score"), x, y)
-  tab.finger_move(css(".score"), x, y + down)
-  tab.finger_up()
+  Swipe { down }.make(tab, before, across)
   expect (tab.bounding_box(css(".score")).y - before.y) * down > 0.0
 }
 
@@ -95,7 +91,7 @@ test "a swipe from the score scrolls the page, and neither moves the count nor s
   tab = open_phone()
   add_handfuls(tab, 7)
   for down in [-300.0, 200.0] {
-    always(() => text_of(tab, "#total") == "63", () => swipe(tab, 0.5, down))
+    always(() => text_of(tab, "#total") == "63", () => scroll_from_score(tab, 0.5, down))
   }
 
   expect heard().size == 7 and tab.value("Beat of this phrase") == "7"
@@ -103,7 +99,7 @@ test "a swipe from the score scrolls the page, and neither moves the count nor s
   expect text_of(tab, "#total") == "72" and heard()[7].strikes == [:shaker, :bongo, :conga, :tom]
 
   tab.tap("Play")
-  swipe(tab, 0.9, -300.0)
+  scroll_from_score(tab, 0.9, -300.0)
   wait(100ms)
   for total in ["81", "90", "99", "108"] {
     expect text_of(tab, "#total") == total
@@ -125,7 +121,7 @@ test "a tap goes to its beat as the finger lifts, a drag as it moves, and the ke
   tab.finger_move(score, 8.0 * beat_width, 60.0)
   expect text_of(tab, "#total") == "72" and heard().size == 9
   tab.finger_up()
-  swipe(tab, 0.9, -100.0)
+  scroll_from_score(tab, 0.9, -100.0)
   tab.press_in(score, "right")
   expect text_of(tab, "#total") == "81" and heard().size == 10
 }

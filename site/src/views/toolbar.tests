@@ -1,5 +1,5 @@
 import test_tabs { css, open_tab, role, wait }
-import ../helpers { FakeSpeaker, add_handfuls, open_sevens, text_of }
+import ../helpers { FakeSpeaker, add_handfuls, jump, open_sevens, text_of }
 import ../speaker { Speaker }
 
 with test_tabs, Speaker = FakeSpeaker {}
@@ -52,8 +52,7 @@ test "whatever is played or jumped to, one Undo brings back all that was there" 
   }
 
   for count in ["0", "27", "10^50"] {
-    tab.type("Jump to any count", count)
-    tab.click("Jump")
+    jump(tab, count)
     tab.click("Undo")
     expect text_of(tab, place) == before and tab.is_disabled("Undo")
   }

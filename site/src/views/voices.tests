@@ -1,7 +1,7 @@
 import test_tabs { BrowserTab, css, open_tab, wait }
 import ../helpers {
-  Pointer, middle_of, open_phone, scroll_until, open_sevens, FakeSpeaker, add_handfuls, elevenses,
-  heard, named_drums, struck_pitches, text_of,
+  FakeSpeaker, Pointer, add_handfuls, elevenses, heard, jump, middle_of, named_drums, open_phone,
+  open_sevens, scroll_until, struck_pitches, text_of,
 }
 import ../songbook { songs }
 import ../speaker { Speaker }
@@ -60,11 +60,6 @@ fn open_elevenses() -> BrowserTab {
   tab = open_tab("/")
   for control in ["Elevenses", "Pause", "Back to the start"] { tab.click(control) }
   tab
-}
-
-fn jump(tab: BrowserTab, count: Str) {
-  tab.type("Jump to any count", count)
-  tab.click("Jump")
 }
 
 test "every drum can be the first, and it's the shaker to begin with and in each song" {

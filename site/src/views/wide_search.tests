@@ -1,6 +1,5 @@
 import test_tabs { BrowserTab, css, open_tab, wait }
-import ../helpers { FakeSpeaker, add_handfuls, heard, struck_pitches, text_of }
-import ../music { Note }
+import ../helpers { FakeSpeaker, add_handfuls, enter, heard, line_in, struck_pitches, text_of }
 import ../rating { rate }
 import ../speaker { Speaker }
 import ../tune { Part }
@@ -191,11 +190,6 @@ fn press(tab: BrowserTab, handful: Str) {
   tab.click(css(".find .name", text: "Handful of {handful}"))
 }
 
-fn enter(tab: BrowserTab, field: Str, text: Str) {
-  tab.type(field, text)
-  tab.press_in(field, "enter")
-}
-
 test "a find plays from the start, the finds stay, and one Undo brings back the tune and count" {
   tab = searched_tab()
   add_handfuls(tab, 10)
@@ -233,11 +227,7 @@ test "a find's scores and drawings are those of what it plays, in all four phras
 
   var scores = List<Int>()
   for phrase, beats in heard()[earlier..earlier + 256].chunks(64) {
-    var line = List<Note>()
-    for i, beat in beats {
-      if beat.note_for(part) is some(note) and (note.is_struck or i == 0) { line.push(note) }
-    }
-
+    line = line_in(beats, part)
     scores.push(rate(line).score)
     shown = "{card} .phrase:nth-child({phrase + 1})"
     expect text_of(tab, shown) == "Phrase {phrase + 1}: {rate(line).score}"
