@@ -1,5 +1,5 @@
 import test_tabs { BrowserTab, css, open_tab }
-import ../helpers { FakeSpeaker, add_handfuls, elevenses, named_drums }
+import ../helpers { FakeSpeaker, add_handfuls, elevenses, named_drums, open_sevens }
 import ../speaker { Speaker }
 
 with test_tabs, Speaker = FakeSpeaker {}
@@ -8,6 +8,36 @@ const largest_piles = "16-16-16-16-16-16-16-16"
 
 fn open_hoard(sizes: Str, total: Int) -> BrowserTab {
   open_tab("/?tune={sizes}.1.{total}.c.major.320.drums.on-each-0.off-each-.off-each-")
+}
+
+test "the hoard begins empty" {
+  tab = open_sevens()
+  expect tab.texts(css("#total, #speech")) == ["0", "Nothing counted yet!"]
+  expect tab.count(css(".thing")) == 0 and tab.is_disabled("Take a handful back")
+}
+
+test "the piles, the drawing and the dragon's words all give the total" {
+  tab = open_sevens()
+  add_handfuls(tab, 10)
+
+  // A chest is 24 coins, a bag 12 and a stack 4, so 70 is 48 + 12 + 8 + 2.
+  expect tab.texts(css("#total, #speech")) == ["70", "2 chests, 1 bag, 2 stacks and 2 coins!"]
+  expect tab.texts(css(".amount b")) == ["0", "0", "2", "1", "2", "2"]
+  drawn =
+    ["cart", "chest", "bag", "stack", "coin"].map(name => tab.count(css(".pile-{name} .thing")))
+  expect drawn == [0, 2, 1, 2, 2]
+  expect tab.count(css(".pile-stack .gap")) == 1
+}
+
+test "the drums that light up are those of the piles that carried" {
+  tab = open_sevens()
+  add_handfuls(tab, 4)
+
+  // 21 + 7 has 1 + 3 coins, then 2 + 1 + 1 stacks, then 1 + 0 + 1 bags.
+  expect tab.texts(css(".struck small")) == ["conga", "bongo", "shaker"]
+  expect tab.texts(css(".drum:has(.carry) small")) == ["conga", "bongo", "shaker"]
+  add_handfuls(tab, 1)
+  expect tab.count(css(".struck, .carry")) == 0
 }
 
 test "the cave names each pile's drum, and lights those that are struck" {

@@ -1,6 +1,6 @@
 // However the page changes under a press, a card, a bar or a find plays only if it was pressed.
 import test_tabs { BrowserTab, css, open_tab, wait }
-import ../helpers { FakeSpeaker, Pointer, enter, heard, middle_of }
+import ../helpers { FakeSpeaker, Pointer, enter, heard, middle_of, text_of }
 import ../speaker { Speaker }
 
 with test_tabs, Speaker = FakeSpeaker {}
@@ -92,4 +92,78 @@ test "a double click or tap plays the first that it pressed, once" {
   expect handful(tab) == pressed and heard().size == 2
   tab.click("Undo")
   expect handful(tab) == "30"
+}
+
+const first_card = ".picks li:first-child button"
+
+// Pocket money is open, with its first card in sight.
+fn open_at_first_card() -> BrowserTab {
+  tab = open_tab("/")
+  tab.resize(1440, 1200)
+  wait(100ms)
+  tab
+}
+
+test "a card that's pressed while a number is being typed enters the number, and plays nothing" {
+  set_time_limit(2m)
+  (field, typed, tune) = each(("handful", "500", "4-2-3-3-3.500."), ("stack", "5", "5-2-3-3-3.9."))
+  tab = open_at_first_card()
+  tab.type("Number of coins in a {field}", typed)
+  Pointer.mouse.press(tab, middle_of(tab, css(first_card)))
+  wait(150ms)
+  Pointer.mouse.release(tab)
+  expect tab.address().starts_with("/?tune={tune}") and heard().is_empty()
+  if field == "stack" { return }
+
+  expect text_of(tab, "{first_card} :is(.title, .mark)")
+    == "Handful of 502, 4 carts to a vault | Score 40"
+  wait(1s)
+  tab.click(css(first_card))
+  expect tab.address().starts_with("/?tune=4-2-3-3-4.502.") and tab.is_visible("Pause")
+}
+
+test "a double click plays only the card that was there first, as one step for Undo" {
+  set_time_limit(2m)
+  tab = open_at_first_card()
+  point = middle_of(tab, css(first_card))
+  for _ in 0..2 {
+    Pointer.mouse.click(tab, point)
+    wait(150ms)
+  }
+
+  expect tab.address().starts_with("/?tune=4-2-2-3-3.8.")
+  tab.click("Undo")
+  expect text_of(tab, ".songs [aria-pressed=true]") == "Pocket money" and tab.is_disabled("Undo")
+  tab.click("Redo")
+  wait(2s)
+  expect text_of(tab, "{first_card} .mark") == "Score 80"
+  Pointer.mouse.click(tab, point)
+  expect tab.address().starts_with("/?tune=4-2-2-2-3.8.")
+}
+
+test "Enter plays the card that has the focus, and then the one that has taken its place" {
+  tab = open_at_first_card()
+  tab.focus(css(first_card))
+  for tune in ["4-2-2-3-3.8.", "4-2-2-2-3.8."] {
+    tab.press("enter")
+    expect tab.address().starts_with("/?tune={tune}") and tab.is_visible("Pause")
+    wait(1s)
+  }
+}
+
+test "quick clicks on different bars each play, and each is a step for Undo" {
+  set_time_limit(2m)
+  tab = open_at_first_card()
+  for handful in ["3", "5", "7"] {
+    Pointer.mouse.click(tab, middle_of(tab, css(".chart [aria-label^='Handful of {handful},']")))
+    expect tab.value("Number of coins in a handful") == handful and tab.is_visible("Pause")
+    wait(333ms)
+  }
+
+  for handful in ["5", "3", "9"] {
+    tab.click("Undo")
+    expect tab.value("Number of coins in a handful") == handful
+  }
+
+  expect tab.is_disabled("Undo")
 }

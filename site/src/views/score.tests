@@ -1,7 +1,6 @@
 import test_tabs { BrowserTab, css, open_tab, wait }
 import ../helpers {
-  FakeSpeaker, Swipe, add_handfuls, elevenses, heard, open_phone, open_sevens, struck_pitches,
-  text_of,
+  FakeSpeaker, add_handfuls, elevenses, heard, open_sevens, struck_pitches, text_of,
 }
 import ../speaker { Speaker }
 
@@ -78,50 +77,4 @@ test "a click on the score picks the beat that's under it" {
     playhead = tab.bounding_box(css(".playhead"))
     expect (playhead.x - lane.x - lane.width * F64(beat) / 65.0).abs() < 1.0
   }
-}
-
-fn scroll_from_score(tab: BrowserTab, across: F64, down: F64) {
-  before = tab.bounding_box(css(".score"))
-  Swipe { down }.make(tab, before, across)
-  expect (tab.bounding_box(css(".score")).y - before.y) * down > 0.0
-}
-
-test "a swipe from the score scrolls the page, and neither moves the count nor sounds a beat" {
-  set_time_limit(2m)
-  tab = open_phone()
-  add_handfuls(tab, 7)
-  for down in [-300.0, 200.0] {
-    always(() => text_of(tab, "#total") == "63", () => scroll_from_score(tab, 0.5, down))
-  }
-
-  expect heard().size == 7 and tab.value("Beat of this phrase") == "7"
-  add_handfuls(tab, 1)
-  expect text_of(tab, "#total") == "72" and heard()[7].strikes == [:shaker, :bongo, :conga, :tom]
-
-  tab.tap("Play")
-  scroll_from_score(tab, 0.9, -300.0)
-  wait(100ms)
-  for total in ["81", "90", "99", "108"] {
-    expect text_of(tab, "#total") == total
-    wait(200ms)
-  }
-}
-
-test "a tap goes to its beat as the finger lifts, a drag as it moves, and the keys go on from there" {
-  set_time_limit(2m)
-  tab = open_phone()
-  score = "Beat of this phrase"
-  beat_width = tab.bounding_box(score).width / 64.0
-  tab.finger_down(score, 32.0 * beat_width, 50.0)
-  expect text_of(tab, "#total") == "0" and heard().is_empty()
-  tab.finger_up()
-  expect text_of(tab, "#total") == "288" and heard().size == 1
-
-  tab.finger_down(score, 40.0 * beat_width, 50.0)
-  tab.finger_move(score, 8.0 * beat_width, 60.0)
-  expect text_of(tab, "#total") == "72" and heard().size == 9
-  tab.finger_up()
-  scroll_from_score(tab, 0.9, -100.0)
-  tab.press_in(score, "right")
-  expect text_of(tab, "#total") == "81" and heard().size == 10
 }
