@@ -6,33 +6,27 @@ import unittest
 from shared.chromium import open_tab
 from shared.sounds import DRUMS
 
-HELPERS = """
-const click = label => [...document.querySelectorAll("button")].find(it => it.textContent == label).click()
+MEASURER = """
 const dots = () => Object.fromEntries([...document.querySelectorAll("[data-drum]")]
   .map(path => [path.dataset.drum, parseFloat(getComputedStyle(path).strokeWidth)]))
-function choose(drum) {
-  const field = document.querySelector(".first-drum select")
-  field.value = drum
-  field.dispatchEvent(new Event("change", { bubbles: true }))
-}
 """
 
 
 def dots_from(tab, first_drum):
     """Chooses the first drum, and gives the width in pixels of each drum's dots."""
-    tab.ask(f"choose('{first_drum}')")
+    tab.ask(f"setField('.first-drum select', '{first_drum}')")
     tab.wait_for(f"Object.keys(dots())[0] == '{first_drum}'")
     return tab.ask("dots()")
 
 
 def open_song(tab, title):
-    tab.ask(f"click('{title}')")
-    tab.wait_for(f"document.querySelector('.songs [aria-pressed=true]')?.textContent == '{title}'")
+    tab.ask(f"clickButton('{title}')")
+    tab.wait_for(f"texts('.songs [aria-pressed=true]')[0] == '{title}'")
 
 
 class Dots(unittest.TestCase):
     def test_on_a_phone_elevenses_has_bigger_dots_with_bigger_drums(self):
-        with open_tab(HELPERS, 390, 844, is_phone=True) as tab:
+        with open_tab(MEASURER, 390, 844, is_phone=True) as tab:
             open_song(tab, "Elevenses")
             shaker, bongo, taiko = [dots_from(tab, drum) for drum in ["shaker", "bongo", "taiko"]]
         self.assertLess(shaker["shaker"], shaker["bongo"])
@@ -46,7 +40,7 @@ class Dots(unittest.TestCase):
 
         # The layout changes at 704 and at 1056.
         for width in [320, 390, 704, 705, 1056, 1057, 1440]:
-            with self.subTest(width=width), open_tab(HELPERS, width, 844, width < 700) as tab:
+            with self.subTest(width=width), open_tab(MEASURER, width, 844, width < 700) as tab:
                 open_song(tab, "Binary stairs")
                 all_eight = tab.ask("dots()")
                 sizes = [all_eight[drum] for drum in drums]

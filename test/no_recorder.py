@@ -8,9 +8,9 @@ from shared.chromium import open_tab
 class NoRecorder(unittest.TestCase):
     def test_the_page_says_that_it_couldnt_record(self):
         with open_tab("delete window.OfflineAudioContext", 1440, 800, is_phone=False) as tab:
-            tab.ask("document.querySelector('.toolbar [data-tip^=Save]').click()")
-            tab.wait_for("document.querySelector('.toast')")
-            toast = tab.ask("document.querySelector('.toast').textContent")
+            tab.ask("clickButton('Save sound')")
+            tab.wait_for("texts('.toast').length")
+            toast = tab.ask("texts('.toast')[0]")
 
         # The cross is the button that closes it.
         self.assertEqual(toast, "This browser couldn't record the phrase.×")

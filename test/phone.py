@@ -8,15 +8,8 @@ from shared.chromium import open_tab
 from shared.sounds import beats_of, name_of
 
 LISTENER = """
-const sounds = []
-const start = AudioBufferSourceNode.prototype.start
-AudioBufferSourceNode.prototype.start = function (time) {
-  sounds.push({ source: this, start: time })
-  start.call(this, time)
-}
-const has_begun = ({ source, start }) => source.context.currentTime >= start
-const describe = ({ source, start }) =>
-  ({ start, seconds: source.buffer.duration, speed: source.playbackRate.value })
+const sounds = overhearSounds()
+const hasBegun = ({ source, start }) => source.context.currentTime >= start
 """
 
 # In Pocket money, 288 has E4, E3 and E2, and 297 has A4, E3 and E2.
@@ -51,13 +44,13 @@ class Phone(unittest.TestCase):
         self.touch((box["x"] + box["width"] / 2, box["y"] + box["height"] / 2))
 
     def total(self):
-        return self.tab.ask("document.querySelector('#total').textContent")
+        return self.tab.ask("texts('#total')[0]")
 
     def heard(self):
         """Waits until all that has been sent to the speaker has begun, and gives it beat by beat."""
         self.tab.wait_for("sounds.length")
         sent = f"sounds.slice(0, {self.tab.ask('sounds.length')})"
-        self.tab.wait_for(f"{sent}.every(has_begun)")
+        self.tab.wait_for(f"{sent}.every(hasBegun)")
         return beats_of(self.tab.ask(f"{sent}.map(describe)"))
 
     def test_a_first_tap_sounds_its_beat_and_play_goes_on_from_it(self):

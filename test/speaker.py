@@ -123,15 +123,15 @@ class RealSpeaker(unittest.TestCase):
         self.assertEqual(beats - earlier, 10, "the tempo didn't come back")
 
     def test_whatever_is_pressed_while_theres_no_sound_none_of_it_is_saved_up_for_later(self):
-        dice, steps, spells = random.Random(1), [["type", "#jump", "130"], ["click", "Jump"]], []
+        dice, steps, spells = random.Random(1), [["set", "#jump", "130"], ["click", "Jump"]], []
         presses = [["click", label] for label in
-                   ["Add one handful", "Take a handful back", "Jump"]] + [["choose", ".play"]] * 3
+                   ["Add one handful", "Take a handful back", "Jump"]] + [["click_on", ".play"]] * 3
         for _ in range(60):
             stop, go = dice.choice([(["card_speed", 0], ["card_speed", 1]),
                                     (["interrupt", True], ["interrupt", False])])
             steps += [["wait", dice.choice([20, 400])], stop, ["wait", 200]]
             for _ in range(dice.randrange(1, 12)):
-                press = dice.choice(presses + [["type", SCORE, str(dice.randrange(65))]] * 3)
+                press = dice.choice(presses + [["set", SCORE, str(dice.randrange(65))]] * 3)
                 steps += [press, ["wait", dice.choice([16, 16, 150, 1500])]]
             spells.append(len(steps))
             steps += [go, ["wait", 400], ["click", "Add one handful"], ["wait", 400]]
@@ -157,21 +157,21 @@ class RealSpeaker(unittest.TestCase):
                           [name_of(sound) for sound in sounds if sound["step"] == end + 2])
 
     def test_a_beat_waits_for_a_sound_card_thats_slow_to_start(self):
-        sounds = listen(["card_speed", 0], ["type", SCORE, "5"], ["wait", 800],
+        sounds = listen(["card_speed", 0], ["set", SCORE, "5"], ["wait", 800],
                         ["card_speed", 1], ["wait", 2000])
         self.assertEqual(beats_of(sounds), [expected_at(185, True)])
 
     def test_a_jump_and_the_steps_after_it_sound_their_counts(self):
         count = 10**100 + 30
         step = [["wait", 300], ["click", "Add one handful"]]
-        sounds = listen(["type", "#jump", str(count)], ["click", "Jump"], *step * 5)
+        sounds = listen(["set", "#jump", str(count)], ["click", "Jump"], *step * 5)
         self.assertEqual(beats_of(sounds), expected_run(count - HANDFUL, 6))
 
     def test_a_jump_a_recommendation_and_play_all_begin_a_held_note_afresh(self):
         # The bass has one note from 128 to 255, and it's long gone by the end of each wait.
-        silence, bar = ["wait", 10_000], ["choose", ".chart [aria-current=true]"]
+        silence, bar = ["wait", 10_000], ["click_on", ".chart [aria-current=true]"]
         sounds = listen(
-            ["type", "#jump", "170"], ["click", "Jump"], silence,
+            ["set", "#jump", "170"], ["click", "Jump"], silence,
             ["click", "Jump"], silence,
             ["click", "Play"], ["click", "Pause"], silence,
             ["click", "Jump"], silence,
@@ -181,16 +181,16 @@ class RealSpeaker(unittest.TestCase):
 
     def test_a_click_on_the_score_sounds_a_held_note(self):
         # The bass has one note from 128 to 255.
-        sounds = listen(["type", SCORE, "5"], ["wait", 10_000], ["type", SCORE, "6"])
+        sounds = listen(["set", SCORE, "5"], ["wait", 10_000], ["set", SCORE, "6"])
         self.assertEqual(beats_of(sounds), [expected_at(185, True), expected_at(222, True)])
 
     def test_whatever_is_pressed_a_note_is_only_held_from_the_beat_before(self):
         beat, forward = ["wait", 100], ["click", "Add one handful"]
         moves = [["click", label] for label in
                  ["Take a handful back", "Back to the start", "Jump", "Undo", "Redo"]]
-        moves += [["type", SCORE, str(played)] for played in [0, 1, 3, 9]]
-        choices = [beat] * 8 + [forward] * 2 + [["choose", ".play"]] * 3 + moves
-        steps = [["type", "#jump", "130"], ["click", "Jump"]]
+        moves += [["set", SCORE, str(played)] for played in [0, 1, 3, 9]]
+        choices = [beat] * 8 + [forward] * 2 + [["click_on", ".play"]] * 3 + moves
+        steps = [["set", "#jump", "130"], ["click", "Jump"]]
         steps += random.Random(1).choices(choices, k=500)
         sounds, places = listen_and_watch(*steps)
 
@@ -208,12 +208,12 @@ class RealSpeaker(unittest.TestCase):
         self.assertGreater(beats, 200)
 
     def test_with_the_gong_chosen_every_carry_still_has_its_own_drum(self):
-        gong = ["pick", ".first-drum select", "gong"]
+        gong = ["set", ".first-drum select", "gong"]
         sounds = listen(["click", "Play"], ["wait", 250], gong, ["wait", 1700])
         self.assertEqual(beats_of(sounds), expected_run(0, 20))
 
         # Every pile carries at this count.
-        steps = [gong, ["type", "#jump", "10^999"], ["click", "Jump"]]
+        steps = [gong, ["set", "#jump", "10^999"], ["click", "Jump"]]
         steps += [["wait", 300], ["click", "Remove a pile"], ["click", "Jump"]] * 7
         drums = list(DRUMS.values())
         strikes = [sound for sound in listen(*steps) if name_of(sound) in drums]

@@ -12,6 +12,7 @@ import time
 from pathlib import Path
 
 SITE = Path(os.environ["SITE"])
+TOOLS = Path(__file__).with_name("page.js").read_text("utf-8")
 CHROMIUM = (os.environ.get("CHROME") or os.environ.get("CHROME_PATH")
             or next(filter(None, map(shutil.which, ["chromium", "chrome", "google-chrome"]))))
 
@@ -21,19 +22,19 @@ COMMAND = [CHROMIUM, "--headless", "--no-sandbox", "--disable-background-network
 
 @contextlib.contextmanager
 def serve(script, reports=None):
-    """Serves the page with a script that runs before its own, and gives its address."""
+    """Serves the page with page.js and a script that run before its own, and gives its address."""
 
     class Handler(http.server.SimpleHTTPRequestHandler):
         def __init__(self, *arguments):
             super().__init__(*arguments, directory=SITE)
 
         def do_GET(self):
-            if self.path == "/listener.js":
-                self.reply("text/javascript", script)
+            if self.path == "/script.js":
+                self.reply("text/javascript", f"{TOOLS}\n{script}")
             elif self.path.startswith("/?"):
                 page = (SITE / "index.html").read_text("utf-8")
                 self.reply("text/html", page.replace(
-                    "<title>", '<script src="/listener.js"></script><title>', 1))
+                    "<title>", '<script src="/script.js"></script><title>', 1))
             else:
                 super().do_GET()
 

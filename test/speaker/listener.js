@@ -1,6 +1,5 @@
 // Runs before the page, for ../speaker.py. It takes each of `steps`, notes every sound that's
 // started, and posts its report.
-const sounds = []
 const outputs = new Map()
 const dampings = new Map()
 const places = []
@@ -36,7 +35,7 @@ const cardTime = () => card.reading + (now - card.since) * card.speed
 // Notes when, by the page's clock, each sound began that the card has reached.
 function noteBeginnings() {
   for (const sound of sounds) {
-    if (sound.start * 1000 >= cardTime() || sound.is_withdrawn) continue
+    if (sound.start * 1000 >= cardTime() || sound.is_dropped) continue
     sound.began ??= card.since + (sound.start * 1000 - card.reading) / card.speed
   }
 }
@@ -63,52 +62,37 @@ Object.defineProperty(navigator.userActivation, "hasBeenActive", { value: true }
 // A worker doesn't keep that clock, so the page has to do without.
 delete window.Worker
 
-function overhear(type, method, note) {
-  const original = type.prototype[method]
-  type.prototype[method] = function (...values) {
-    note(this, ...values)
-    return original.apply(this, values)
-  }
-}
-
+const sounds =
+  overhearSounds(source => ({ sent: source.context.currentTime, asked: now, step: places.length }))
 overhear(AudioNode, "connect", (node, to) => outputs.set(node, [...outputs.get(node) ?? [], to]))
 overhear(AudioParam, "setTargetAtTime", (gain, level, time) => {
   if (level == 0) dampings.set(gain, time)
 })
-overhear(AudioBufferSourceNode, "start", (source, start) => {
-  sounds.push({ source, start, sent: source.context.currentTime, asked: now, step: places.length })
-})
 overhear(AudioScheduledSourceNode, "stop", source => {
   noteBeginnings()
   const sound = sounds.find(sound => sound.source == source)
-  sound.is_withdrawn = sound.began === undefined
+  sound.is_dropped = sound.began === undefined
 })
 
 function reachesTheEar(node) {
   return node == node.context.destination || (outputs.get(node) ?? []).some(reachesTheEar)
 }
 
-function describe({ source, start, sent, asked, began, step }) {
+function describeFully(sound) {
+  const { source } = sound
   return {
-    start,
-    sent,
-    asked,
-    began,
-    step,
-    seconds: source.buffer.duration,
-    speed: source.playbackRate.value,
+    ...describe(sound),
     damped: dampings.get(outputs.get(source)?.[0].gain),
     is_audible: source.context.isResumed && reachesTheEar(source),
   }
 }
 
 function place() {
-  const text = selector => document.querySelector(selector).textContent
   return {
     time: now,
-    total: text("#total").replaceAll(",", ""),
-    is_playing: text(".play") == "Pause",
-    searched: document.querySelector("#search-outcome")?.textContent,
+    total: texts("#total")[0].replaceAll(",", ""),
+    is_playing: texts(".play")[0] == "Pause",
+    searched: texts("#search-outcome")[0],
   }
 }
 
@@ -120,21 +104,9 @@ const actions = {
     isInterrupted = isOn
     setSpeed(isOn ? 0 : 1)
   },
-  click(label) {
-    const buttons = [...document.querySelectorAll("button")]
-    buttons.find(button => (button.ariaLabel ?? button.textContent) == label).click()
-  },
-  choose: selector => document.querySelector(selector).click(),
-  pick(selector, option) {
-    const field = document.querySelector(selector)
-    field.value = option
-    field.dispatchEvent(new Event("change", { bubbles: true }))
-  },
-  type(selector, text) {
-    const field = document.querySelector(selector)
-    field.value = text
-    field.dispatchEvent(new InputEvent("input", { bubbles: true }))
-  },
+  click: clickButton,
+  click_on: clickOn,
+  set: setField,
 }
 
 async function report() {
@@ -146,9 +118,7 @@ async function report() {
     places.push(place())
   }
   noteBeginnings()
-  return { sounds: sounds.filter(sound => !sound.is_withdrawn).map(describe), places }
+  return { sounds: sounds.filter(sound => !sound.is_dropped).map(describeFully), places }
 }
 
-report()
-  .catch(error => ({ error: error.stack }))
-  .then(result => fetch("/report", { method: "POST", body: JSON.stringify(result) }))
+postReport(report())
