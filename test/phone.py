@@ -1,6 +1,7 @@
 #!/usr/bin/env python3
 """Touches the built page on an emulated phone, with Chromium's real sound and its usual rule on when
 that may start. A page test has a fake speaker, and its swipes never glide."""
+import contextlib
 import time
 import unittest
 
@@ -19,9 +20,9 @@ AT_297 = sorted(["melody 69", "harmony 52", "bass 40"])
 
 class Phone(unittest.TestCase):
     def setUp(self):
-        opening = open_tab(LISTENER, 390, 844, is_phone=True)
-        self.tab = opening.__enter__()
-        self.addCleanup(opening.__exit__, None, None, None)
+        opened = contextlib.ExitStack()
+        self.addCleanup(opened.close)
+        self.tab = opened.enter_context(open_tab(LISTENER, 390, 844, is_phone=True))
 
     def box(self, selector):
         return self.tab.ask(f"document.querySelector('{selector}').getBoundingClientRect().toJSON()")

@@ -58,26 +58,6 @@ def serve(script, reports=None):
             server.shutdown()
 
 
-def report_from(script, link, timeout=120):
-    """Opens the tune in this link, with a script that runs before the page's own. Returns the JSON
-    that the script posts."""
-    reports = queue.Queue()
-    with serve(script, reports) as address, \
-            tempfile.TemporaryDirectory(ignore_cleanup_errors=True) as profile:
-        browser = subprocess.Popen(
-            [*COMMAND, "--autoplay-policy=no-user-gesture-required",
-             f"--user-data-dir={profile}", f"{address}tune={link}"],
-            stderr=subprocess.DEVNULL)
-        try:
-            report = reports.get(timeout=timeout)
-        finally:
-            browser.terminate()
-            browser.wait()
-
-    assert "error" not in report, report["error"]
-    return report
-
-
 class Tab:
     """A page that's worked through Chromium's DevTools protocol, so its input counts as a person's."""
 
@@ -114,23 +94,40 @@ class Tab:
 
 
 @contextlib.contextmanager
-def open_tab(script, width, height, is_phone):
-    """Opens the page in a new browser, which has its usual rule on when sound may start."""
-    with serve(script) as address, \
-            tempfile.TemporaryDirectory(ignore_cleanup_errors=True) as profile, \
+def run_chromium(autoplay_policy):
+    """Starts a new browser with this rule on when sound may start, and gives a blank tab."""
+    with tempfile.TemporaryDirectory(ignore_cleanup_errors=True) as profile, \
             subprocess.Popen(
                 # The protocol's pipes are files 3 and 4.
                 ["sh", "-c", 'exec "$@" 3<&0 4>&1 >/dev/null 2>&1', "sh", *COMMAND,
-                 "--autoplay-policy=document-user-activation-required",
+                 f"--autoplay-policy={autoplay_policy}",
                  f"--user-data-dir={profile}", "--remote-debugging-pipe"],
                 stdin=subprocess.PIPE, stdout=subprocess.PIPE, bufsize=0) as browser:
         try:
-            tab = Tab(browser)
-            tab.send("Emulation.setDeviceMetricsOverride",
-                     width=width, height=height, deviceScaleFactor=1, mobile=is_phone)
-            tab.send("Emulation.setTouchEmulationEnabled", enabled=is_phone)
-            tab.send("Page.navigate", url=address)
-            tab.wait_for("document.querySelector('.picks li')")
-            yield tab
+            yield Tab(browser)
         finally:
             browser.terminate()
+
+
+@contextlib.contextmanager
+def open_tab(script, width, height, is_phone):
+    """Opens the page to be worked from Python, with the usual rule on when sound may start."""
+    with serve(script) as address, run_chromium("document-user-activation-required") as tab:
+        tab.send("Emulation.setDeviceMetricsOverride",
+                 width=width, height=height, deviceScaleFactor=1, mobile=is_phone)
+        tab.send("Emulation.setTouchEmulationEnabled", enabled=is_phone)
+        tab.send("Page.navigate", url=address)
+        tab.wait_for("document.querySelector('.picks li')")
+        yield tab
+
+
+def report_from(script, link, timeout=120):
+    """Opens the tune in this link to be worked by the script, with sound allowed from the start.
+    Returns the report that the script posts."""
+    reports = queue.Queue()
+    with serve(script, reports) as address, run_chromium("no-user-gesture-required") as tab:
+        tab.send("Page.navigate", url=f"{address}tune={link}")
+        report = reports.get(timeout=timeout)
+
+    assert "error" not in report, report["error"]
+    return report
