@@ -1,6 +1,6 @@
 #!/usr/bin/env python3
-"""Measures the drums' dots on the score of the built page. A page test only sees the size that the
-markup asks for, which a style sheet can overrule."""
+"""Measures the drums' dots on the score of the built page. A page test only sees each drum's rank,
+which the style sheet turns into a size."""
 import unittest
 
 from shared.chromium import open_tab

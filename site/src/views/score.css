@@ -14,7 +14,7 @@ small { display: block; font-size: inherit }
 svg { width: 100%; height: 100%; fill: none; stroke: currentColor }
 line, polyline, path { vector-effect: non-scaling-stroke }
 polyline { opacity: 0.25 }
-path { stroke-linecap: round }
+path { stroke-linecap: round; stroke-width: calc(2.5px + var(--rank) * 0.75px) }
 .played { stroke-width: 5 }
 .held { stroke-width: 2; opacity: 0.6 }
 

@@ -65,7 +65,7 @@ view NoteName(part: Part) {
   if session.beat.note_for(part) is some(note) { <b>{pitch_name(note.pitch)}</b> }
 }
 
-// The smallest drum is at the top.
+// The smallest drum is at the top. score.css sizes a drum's dots by its rank.
 view DrumLane() {
   live drums = session.tune.sizes.size
 
@@ -79,12 +79,7 @@ view DrumLane() {
     >
       for level in 0..@drums {
         drum = session.tune.drum_at(level)
-        <path
-          data-drum={drum.name}
-          d={dots(drum, level)}
-          stroke-width={2.5 + 0.75 * F64(Int(drum))}
-          style.--rank={Int(drum)}
-        />
+        <path data-drum={drum.name} d={dots(drum, level)} style.--rank={Int(drum)}/>
       }
     </svg>
   </div>

@@ -34,17 +34,19 @@ test "the drum lane has a dot for each carry" {
   expect tab.attribute(css("[data-drum=kick]"), "d") == "M28 4h0M55 4h0"
 }
 
-test "a drum's dots are in its pile's row, and have that drum's own size" {
+test "a drum's dots are in its pile's row, and have the rank that gives that drum's size" {
   (usual, tab) = (open_tab("/"), open_tab(elevenses("drums-tom")))
   expect tab.attribute(css("[data-drum=tom]"), "d") == "M10 0h0M20 0h0M30 0h0M40 0h0M50 0h0M60 0h0"
   expect tab.attribute(css("[data-drum=kick]"), "d")
     == "M10 1h0M19 1h0M28 1h0M37 1h0M46 1h0M55 1h0M64 1h0"
   expect tab.attribute(css("[data-drum=taiko]"), "d") == "" and tab.count(css("[data-drum]")) == 3
 
+  // test/dots.py measures the sizes that are drawn.
   usual.click("Add a pile")
-  for drum in ["tom", "kick", "taiko"] {
-    path = css("[data-drum={drum}]")
-    expect tab.attribute(path, "stroke-width") == usual.attribute(path, "stroke-width")
+  for (drum, rank) in [("tom", 3), ("kick", 4), ("taiko", 5)] {
+    for page in [tab, usual] {
+      expect page.attribute(css("[data-drum={drum}]"), "style") == "--rank: {rank};"
+    }
   }
 }
 
