@@ -5,9 +5,10 @@ import ./entry { read_count }
 import ./piles { PileSize, Sizes }
 import ./tally { Handful }
 import ./tune { Key, Scale, Tempo, Tune, Voice, max_piles }
+import ./words { with_hyphens }
 
 pub fn write(tune: Tune) -> Text {
-  sizes = tune.sizes.map(size => "{size}").join("-")
+  sizes = with_hyphens(tune.sizes)
   drums = write_drums(tune)
   voices = [tune.melody, tune.harmony, tune.bass].map(write_voice).join(".")
   "{sizes}.{tune.handful}.{tune.start}.{tune.key.name}.{tune.scale.name}.{tune.tempo}.{drums}.{voices}"
@@ -85,7 +86,7 @@ pub proof fn brings_back_the_drums(tune: Tune) {
       and opened.sizes.size == tune.sizes.size
   }
 
-  sizes = tune.sizes.map(size => "{size}").join("-")
+  sizes = with_hyphens(tune.sizes)
   voices = [tune.melody, tune.harmony, tune.bass].map(write_voice).join(".")
   middle = "{tune.handful}.{tune.start}.{tune.key.name}.{tune.scale.name}.{tune.tempo}"
 
@@ -112,7 +113,7 @@ pub proof fn drums_read_back(tune: Tune) {
 
 proof fn one_part_a_size(sizes: [PileSize]) {
   require sizes.size > 0
-  claim sizes.map(size => "{size}").join("-").parts('-').size == sizes.size
+  claim with_hyphens(sizes).parts('-').size == sizes.size
 
   if sizes.size > 1 { one_part_a_size(sizes[..sizes.size - 1]) }
 }

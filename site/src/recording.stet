@@ -6,6 +6,7 @@ import ./music { Beat }
 import ./session
 import ./synth { Synth }
 import ./wav { sample_rate }
+import ./words { with_hyphens }
 
 // The limiter starts closed, and would muffle the first beat. This time is left out of the file.
 const warm_up_frames = sample_rate / 2
@@ -18,8 +19,7 @@ pub action save_phrase() {
   skip if running
 
   if not window.supports("OfflineAudioContext") { return apologize() }
-  name =
-    "dragon-{session.tune.handful}-into-{session.tune.sizes.map(size => "{size}").join("-")}.wav"
+  name = "dragon-{session.tune.handful}-into-{with_hyphens(session.tune.sizes)}.wav"
   sound = await render(session.phrase, session.tune.beat_length().float_seconds()) catch _ {
     return apologize()
   }

@@ -150,7 +150,7 @@ fn perform(tab: BrowserTab, step: Step, place: Place) {
     :jump_to_start => enter(tab, "Jump to any count", "{place.start}")
     :handful(handful) => enter(tab, "Number of coins in a handful", "{handful}")
     :stack(stack) => enter(tab, "Number of coins in a stack", "{stack}")
-    :first_drum(drum) => tab.type("First drum", drum.label)
+    :first_drum(drum) => tab.type("First drum", drum.name)
     :play_or_pause => {
       tab.click(css(".play"))
       wait(10ms)
@@ -171,7 +171,7 @@ fn expect_the_model(steps: [Step]) {
     expect text_of(tab, "#total") == place.total.with_commas()
     expect tab.texts(css(".amount b")) == place.piles().map(amount => amount.with_commas())
     expect tab.texts(css(".struck small")).reversed()
-      == place.sound().strikes.map(it => copy it.label)
+      == place.sound().strikes.map(it => Text(it.name))
     expect tab.value("Beat of this phrase") == "{(place.total - place.origin) / place.handful}"
     expect heard().map(beat => Sound { melody: beat.notes[0].pitch, strikes: beat.strikes })
       == model.sounds

@@ -3,10 +3,6 @@ import ./tune { Voice, piles_from }
 
 const sevens = Tune { sizes: [4, 3, 2], handful: 7 }
 
-fn settings(trial: Trial) -> Text {
-  "{trial.tune.handful} into {trial.tune.sizes.map(size => "{size}").join("-")}"
-}
-
 test "a trial is judged from the tune's own start, in its own key" {
   // 107, 114 and 121 have the digit sums 9, 8 and 6.
   expect Trial(Tune { ..sevens, start: Integer.from_int(100), key: :d }).pitches()[..3]

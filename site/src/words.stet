@@ -1,7 +1,7 @@
 // How the page names piles and writes numbers.
 import big { Integer }
 import ./tune { Key }
-import ./piles { Count, Piles }
+import ./piles { Count, PileSize, Piles }
 
 const longest_short_number = 6
 
@@ -54,5 +54,8 @@ pub fn spoken(piles: Piles) -> Text {
   last = parts.pop() else return "Nothing counted yet"
   if parts.is_empty() { last } else { "{parts.join(", ")} and {last}" }
 }
+
+// Links have this form too, as in "4-3-2", so old ones would no longer open if it changed.
+pub fn with_hyphens(sizes: [PileSize]) -> Text { sizes.map(size => "{size}").join("-") }
 
 pub fn pitch_name(pitch: Int) -> Text { "{Key.all[pitch % 12].label}{pitch / 12 - 1}" }

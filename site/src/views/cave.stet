@@ -98,7 +98,7 @@ view Pile(level: Int, size: Int, amount: Int, drum: Drum, has_carried: Bool, bea
     >
       if has_carried { <span class="carry" aria-label="carried">"↖"</span> }
       <art.DrumShape/>
-      <small>{drum.label}</small>
+      <small>{drum.name}</small>
     </div>
   </li>
 }

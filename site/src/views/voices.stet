@@ -119,13 +119,13 @@ view DrumControls() {
           value={session.tune.first_drum}
           on.change={session.change((edit it) => it.first_drum = value)}
         >
-          for drum in Drum.all { <option value={drum.name}>{drum.label}</option> }
+          for drum in Drum.all { <option value={drum.name}>{drum.name}</option> }
         </select>
       </label>
     }
     <small role="status">
       if session.tune.has_drums and session.tune.coins_drum() != session.tune.first_drum {
-        "These piles need {session.tune.sizes.size} drums, and none is bigger than the gong, so the coins strike the {session.tune.coins_drum().label}."
+        "These piles need {session.tune.sizes.size} drums, and none is bigger than the gong, so the coins strike the {session.tune.coins_drum().name}."
       } else {
         "One strike for each carry"
       }

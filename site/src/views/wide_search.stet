@@ -8,7 +8,7 @@ import ../searching
 import ../session
 import ../subject { most_phrases }
 import ../survey { lead_part }
-import ../words { shortened }
+import ../words { shortened, with_hyphens }
 import ./contour { Contour }
 import ./offer { OfferButton }
 
@@ -123,7 +123,7 @@ fn method(search: Search) -> Text {
     :coprime => "Handfuls {range} that share no factor with a pile's size"
   }
 
-  sizes = subject.sizes.map(size => "{size}").join("-")
+  sizes = with_hyphens(subject.sizes)
   phrases = request.phrases.with_noun("phrase", "phrases")
   start = if subject.start.is_zero() {
     "an empty hoard"
