@@ -1,9 +1,9 @@
 // What the wide search hears of one handful.
+import ./line { line_after }
 import ./music { Note, steps_climb }
 import ./rating { Percent, rate, rated_by_shape }
 import ./request { PhraseCount }
 import ./subject { Subject, most_phrases }
-import ./survey { line_after }
 import ./tally { Handful }
 import ./tune { Tune }
 

@@ -41,7 +41,7 @@ pub proof fn plays_its_phrase(playhead: Playhead) {
 }
 
 // The tempo and the drums make no difference to a phrase's notes.
-pub proof fn same_notes_at_any_tempo(a: Tune, b: Tune, origin: Count) {
+pub proof fn same_notes_with_any_tempo_or_drums(a: Tune, b: Tune, origin: Count) {
   require b == Tune { ..a, tempo: b.tempo, has_drums: b.has_drums, first_drum: b.first_drum }
   claim phrase_after(a, origin).map(beat => beat.notes)
     == phrase_after(b, origin).map(beat => beat.notes)
@@ -68,7 +68,7 @@ spec fn retuned(playhead: Playhead, tune: Tune) -> Playhead {
   changed
 }
 
-pub proof fn same_beat_in_any_key(a: Tune, b: Tune, part: Part, origin: Count, at: Int) {
+pub proof fn voice_stands_alone_in_a_phrase(a: Tune, b: Tune, part: Part, origin: Count, at: Int) {
   require share_voice(a, b, part) and 0 <= at < phrase_beats
   claim phrase_after(a, origin)[at]
     .is_transposed_in(phrase_after(b, origin)[at], part, b.key.shift - a.key.shift)

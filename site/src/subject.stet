@@ -1,11 +1,11 @@
 // The settings that a wide search belongs to. Along with a handful, they're all that a score
 // depends on.
 import ./drums { Drum }
+import ./line { lead_part, line_after, same_lead_same_rating }
 import ./music { Note, height_of }
 import ./piles { Count, Sizes }
 import ./playhead { phrase_beats }
 import ./rating { rate }
-import ./survey { lead_part, line_after, same_rating_in_any_key }
 import ./tally { Handful }
 import ./tune { Part, Scale, Tune, Voice, max_piles }
 
@@ -63,7 +63,7 @@ pub proof fn Subject.is_rated_as_played(self, tune: Tune, phrase: Int) {
     rating == real
   }
 
-  same_rating_in_any_key(
+  same_lead_same_rating(
     @solo(tune.handful),
     tune,
     @part,

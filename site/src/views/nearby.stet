@@ -1,10 +1,11 @@
 // The survey of nearby settings: a bar for each handful, and a card for each recommendation.
 import icons { Icon }
 import worker
+import ../line { lead_part }
 import ../playhead { phrase_beats }
 import ../rating { fewest_pitches }
 import ../session
-import ../survey { Survey, Trial, lead_part, survey }
+import ../survey { Survey, Trial, survey }
 import ../tune { Part, Tune, slowest_tempo }
 import ../words { Treasure }
 import ./contour { Contour }
@@ -13,14 +14,20 @@ import ./offer { OfferButton }
 var latest: Survey? = none
 
 // The tempo and the drums make no difference to the notes, so changing them needs no new survey.
-live subject = Tune { ..session.tune, tempo: slowest_tempo, has_drums: true, first_drum: :shaker }
-live is_stale = @latest?.current.tune != @subject
+live tune_to_survey = Tune {
+  ..session.tune,
+  tempo: slowest_tempo,
+  has_drums: true,
+  first_drum: :shaker,
+}
+
+live is_stale = @latest?.current.tune != @tune_to_survey
 
 // It's done in a worker if there is one, so that the music doesn't stumble.
 task run_survey {
-  restart on @subject
+  restart on @tune_to_survey
 
-  tune = @subject
+  tune = @tune_to_survey
   @latest = await worker.run(() => survey(tune)) else survey(tune)
 }
 

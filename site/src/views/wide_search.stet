@@ -1,13 +1,13 @@
 // The wide search: a form that asks for one, and a card for each find.
 import icons { Icon }
 import ../find { Find }
+import ../line { lead_part }
 import ../playhead { phrase_beats }
 import ../request { Kind, PhraseCount, Refusal, Request }
 import ../search { Search }
 import ../searching
 import ../session
 import ../subject { most_phrases }
-import ../survey { lead_part }
 import ../words { shortened, with_hyphens }
 import ./contour { Contour }
 import ./offer { OfferButton }
