@@ -1,19 +1,7 @@
 import big { Integer }
-import ./tune { Voice, piles_from }
+import ./tune { Voice }
 
 const sevens = Tune { sizes: [4, 3, 2], handful: 7 }
-
-test "a trial is judged from the tune's own start, in its own key" {
-  // 107, 114 and 121 have the digit sums 9, 8 and 6.
-  expect Trial(Tune { ..sevens, start: Integer.from_int(100), key: :d }).pitches()[..3]
-    == [83, 81, 76]
-}
-
-test "the highest voice that's on is judged, and a held note counts once" {
-  bass = Voice { follows: piles_from(1), holds: true }
-  pitches = Trial(Tune { sizes: [16], handful: 1, melody: Voice { is_on: false }, bass }).pitches()
-  expect pitches == [36, 38, 40, 43, 45]
-}
 
 test "with every voice off, nothing is recommended" {
   off = Voice { is_on: false }

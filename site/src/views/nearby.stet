@@ -5,7 +5,8 @@ import ../line { lead_part }
 import ../playhead { phrase_beats }
 import ../rating { fewest_pitches }
 import ../session
-import ../survey { Survey, Trial, survey }
+import ../survey { Survey, survey }
+import ../trial { Trial }
 import ../tune { Part, Tune, slowest_tempo }
 import ../words { Treasure }
 import ./contour { Contour }

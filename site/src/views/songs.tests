@@ -1,7 +1,7 @@
 import test_tabs { open_tab }
 import ../helpers { FakeSpeaker, add_handfuls, text_of }
 import ../speaker { Speaker }
-import ../survey { Trial }
+import ../trial { Trial }
 
 with test_tabs, Speaker = FakeSpeaker {}
 
