@@ -1,6 +1,7 @@
 // The latest wide search, and the work of moving it along.
 import worker
 import ./find { Find }
+import ./playback
 import ./request { Request }
 import ./search { Search }
 import ./session
@@ -31,7 +32,7 @@ pub fn begin(request: Request) {
 pub fn stop() { run.stop() }
 
 pub fn play(find: Find) {
-  if find.to_play(session.tune) is some(chosen) { session.play_from_start(chosen) }
+  if find.to_play(session.tune) is some(chosen) { playback.play_from_start(chosen) }
 }
 
 action run() {

@@ -2,6 +2,7 @@
 import test_tabs { BrowserTab, css, open_tab, wait }
 import ./drums { Drum }
 import ./helpers { FakeSpeaker, enter, heard, text_of }
+import ./speaker { Speaker }
 
 with test_tabs, Speaker = FakeSpeaker {}
 

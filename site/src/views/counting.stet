@@ -4,6 +4,7 @@ import icons { Icon }
 import widgets/toasts
 import ../entry { read_count }
 import ../piles { largest_size, max_sizes, smallest_size }
+import ../playback
 import ../session
 import ../tally { largest_handful }
 import ../words { Treasure }
@@ -107,7 +108,7 @@ view Jump() {
     }
 
     @problem = ""
-    session.jump_to(count)
+    playback.jump_to(count)
   }
 
   <form class="jump" on.submit={jump()}>
@@ -124,7 +125,7 @@ view Jump() {
     </div>
     if not @problem.is_empty() { <p class="danger" role="alert">{@problem}</p> }
     if not session.tune.start.is_zero() {
-      <button type="button" class="link" on.click={session.jump_to(Integer.from_int(0))}>
+      <button type="button" class="link" on.click={playback.jump_to(Integer.from_int(0))}>
         "Empty the hoard"
       </button>
     }

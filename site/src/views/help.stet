@@ -1,6 +1,7 @@
 // The keyboard's shortcuts, and the dialog that explains the page.
 import widgets/dialog
 import widgets/shortcuts { Command }
+import ../playback
 import ../rating { fewest_pitches, figure_notes }
 import ../session
 
@@ -23,9 +24,9 @@ pub fn show() { @is_open = true }
 
 pub fn press(event: KeyEvent) {
   match @listener.press(event, commands) else return {
-    :play => session.play_or_pause()
-    :forward => session.step_forward()
-    :back => session.step_back()
+    :play => playback.play_or_pause()
+    :forward => playback.step_forward()
+    :back => playback.step_back()
     :rewind => session.rewind()
     :undo => session.undo()
     :redo => session.redo()

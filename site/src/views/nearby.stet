@@ -2,6 +2,7 @@
 import icons { Icon }
 import worker
 import ../line { lead_part }
+import ../playback
 import ../playhead { phrase_beats }
 import ../rating { fewest_pitches }
 import ../session
@@ -35,7 +36,7 @@ task run_survey {
 // A stale trial would take back the change that's just been made.
 fn play(trial: Trial) {
   if @is_stale { return }
-  session.play_from_start(trial.to_play(session.tune))
+  playback.play_from_start(trial.to_play(session.tune))
 }
 
 pub view Nearby() {

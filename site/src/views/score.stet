@@ -1,6 +1,7 @@
 // The phrase that's being played, with a lane for each voice and one for the drums.
 import ../drums { Drum }
 import ../music { Note }
+import ../playback
 import ../playhead { phrase_beats }
 import ../session
 import ../tune { Part }
@@ -105,7 +106,7 @@ view Scrubber() {
       min="0"
       max={phrase_beats}
       at={@played}
-      on.slide={session.seek(value)}
+      on.slide={playback.seek(value)}
     />
   </div>
 }

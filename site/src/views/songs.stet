@@ -1,4 +1,5 @@
 // A button for each tune in the songbook.
+import ../playback
 import ../session
 import ../songbook { songs }
 
@@ -9,7 +10,7 @@ pub view Songs() {
       <button
         class="small"
         aria-pressed={song.tune == session.tune}
-        on.click={session.play_from_start(song.tune)}
+        on.click={playback.play_from_start(song.tune)}
       >
         {song.title}
       </button>

@@ -1,5 +1,6 @@
 // The buttons that move the count along.
 import icons { Icon }
+import ../playback
 import ../tune { fastest_tempo, slowest_tempo }
 import ../session
 import ./icon_button { IconButton }
@@ -7,8 +8,8 @@ import ./slider { Slider }
 
 pub view Transport() {
   <div class="transport">
-    <button class="primary play" on.click={session.play_or_pause()}>
-      if session.is_playing {
+    <button class="primary play" on.click={playback.play_or_pause()}>
+      if playback.is_playing {
         <Icon name={icons.pause}/>"Pause"
       } else {
         <Icon name={icons.play}/>"Play"
@@ -19,12 +20,12 @@ pub view Transport() {
       label="Take a handful back"
       icon={icons.chevron_left}
       disabled={not session.playhead.can_step_back()}
-      on.click={session.step_back()}
+      on.click={playback.step_back()}
     />
     <IconButton
       label="Add one handful"
       icon={icons.chevron_right}
-      on.click={session.step_forward()}
+      on.click={playback.step_forward()}
     />
     <label class="tempo">
       <Slider
@@ -37,12 +38,12 @@ pub view Transport() {
       />
       <span>"{session.tune.tempo} handfuls a minute"</span>
     </label>
-    if not session.can_make_sound {
+    if not playback.can_make_sound {
       <p class="warning" role="status">
         "This browser can't make sound, so the dragon counts in silence."
       </p>
     }
-    if session.is_waiting_for_sound {
+    if playback.is_waiting_for_sound {
       <p class="warning" role="status">
         "The sound has stopped, so the dragon is waiting. Pause and Play may bring it back."
       </p>
