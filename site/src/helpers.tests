@@ -1,13 +1,17 @@
 // What the page tests share.
 import test_tabs { BoundingBox, BrowserTab, css, open_blank_tab, open_tab, wait }
 import ./music { Beat, Note }
-import ./speaker { Speaker }
+import ./speaker { SoundState, Speaker }
 import ./tune { Part }
 
 pub data FakeSpeaker { works: Bool = true, has_stopped: Bool = false }
 
 pub FakeSpeaker is Speaker {
-  fn wake(self) -> Bool { @works }
+  fn wake(self) -> SoundState {
+    if @works { :running } else { :missing }
+  }
+
+  fn is_allowed(self) -> Bool { true }
 
   fn is_ready(self, _gap: Duration) -> Bool { not @has_stopped }
 

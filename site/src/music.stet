@@ -14,6 +14,8 @@ pub data Beat { notes: List<Note>, strikes: List<Drum> }
 // A beat with nothing in it, which lets the last notes die away.
 pub fn Beat.rest() -> Beat { Beat { notes: [], strikes: [] } }
 
+pub fn Beat.is_silent(self) -> Bool { @notes.is_empty() and @strikes.is_empty() }
+
 pub spec fn Beat.has_one_note_a_voice(self) -> Bool {
   every part: Part { @notes.count(note => note.part == part) <= 1 }
 }

@@ -104,14 +104,16 @@ fn sound_this_beat(gap: Duration?) {
   @last_sounded = session.playhead.total()
 }
 
-fn wake_speaker() { @can_make_sound = Speaker.wake() }
+// The rest decides whether a beat is sent, waits or is dropped.
 
+// A beat is sent at once. If the browser doesn't allow sound yet, it's dropped instead.
 fn send(beat: Beat, gap: Duration?) {
-  Speaker.play(beat, gap)
-  if not @is_playing { drop_if_unheard() }
+  if Speaker.is_allowed() { Speaker.play(beat, gap) }
+  if not @is_playing { drop_unheard_soon() }
 }
 
-// The dragon never counts ahead of what can be heard. This returns how long it waited.
+// While the tune plays, the next beat waits for as long as the sound is behind, so the dragon never
+// counts ahead of what can be heard. This returns how long it waited.
 fn wait_for_sound(gap: Duration) -> Duration {
   var waited = 0ms
   while not Speaker.is_ready(gap) {
@@ -124,10 +126,17 @@ fn wait_for_sound(gap: Duration) -> Duration {
   waited
 }
 
-// Only a dragon that's playing waits for the sound. Otherwise a beat is heard soon, or never.
-action drop_if_unheard() {
+// While it's paused, a beat that has been sent is heard soon, or is dropped.
+action drop_unheard_soon() {
   restart if running
 
   await sleep(drop_after)
   if not @is_playing { Speaker.drop_unheard() }
+}
+
+// If someone asks for a beat while the sound has stalled, those before it are dropped to make way.
+fn wake_speaker() {
+  state = Speaker.wake()
+  @can_make_sound = state != :missing
+  if state == :stalled { Speaker.drop_unheard() }
 }

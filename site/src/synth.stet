@@ -61,8 +61,8 @@ pub fn Synth.begin_afresh(edit self) {
   for _, edit note in @ringing { note.can_hold = false }
 }
 
-// Takes back every sound that hasn't begun.
-pub fn Synth.withdraw(edit self) {
+// The sounds that haven't begun never will.
+pub fn Synth.drop_unheard(edit self) {
   @forget_begun()
   if not @cues.is_empty() { @begin_afresh() }
   for cue in @cues { cue.source.stop() }
